@@ -1,0 +1,25 @@
+// Tests of the whole server, which find each route by themselves.
+import server/access_test { Customer }
+import server/request_search
+import server/scenarios
+import ./scenes { editor, set_json, sign_up, with_server }
+
+with scenarios
+
+// Creates one collector, and takes them through the game.
+fn set_up_customer(name: Str) -> Customer {
+  (collector, edna) = (sign_up(name), editor())
+  _ = edna.post("/sets", set_json("set-{name}", ["one-{name}", "two-{name}"]))
+  Customer { people: [collector], staff: [edna], staff_only: ["POST /sets"] }
+}
+
+test "each route keeps collectors apart" {
+  set_time_limit(5m)
+  access_test.run(with_server, set_up_customer)
+}
+
+// This sends thousands of generated requests, and fails if one breaks a rule, causes a panic or
+// gets a 500.
+test "no sequence of requests breaks a rule" (seed: request_search.Seed) {
+  request_search.run(with_server, seed, set_up_customer)
+}

@@ -1,0 +1,29 @@
+// Helpers for the tests that run the real server on a simulated network, disk and clock. A scene
+// begins on 2027-03-01, just after 09:00 UTC.
+import server/scenarios { Reply, TestClient, anonymous, as_user }
+import ./main
+
+pub fn with_server(scene: fn()) {
+  scenarios.run(main.main, settings: ["EDITOR_NAME=edna", "EDITOR_PASSWORD=edna password"], scene)
+}
+
+pub fn sign_up(name: Str) -> TestClient {
+  as_user(name).with_login(anonymous().post("/join", "name={name}&password={name}+password", :form))
+}
+
+pub fn log_in(name: Str) -> TestClient {
+  as_user(name)
+    .with_login(anonymous().post("/login", "name={name}&password={name}+password", :form))
+}
+
+pub fn editor() -> TestClient { log_in("edna") }
+
+// The body that defines a set of common stickers, with a bonus of 100.
+pub fn set_json(id: Str, stickers: [Str]) -> Text {
+  items = stickers.map(
+    sticker => "\{\"id\":\"{sticker}\",\"name\":\"A {sticker}\",\"rarity\":\"common\"}"
+  )
+  "\{\"id\":\"{id}\",\"title\":\"All {id}\",\"bonus\":100,\"stickers\":[{items.join(",")}]}"
+}
+
+pub fn refusal(reply: Reply) -> Text { "{reply.status()} {reply.text_at("error")}" }

@@ -1,0 +1,53 @@
+// The stored data. Rows are kept in memory, and each change is synced to a log on disk before its
+// response is sent. rules.stet has what every change has to follow.
+part rules
+
+import server/saved_state { Tx }
+import server/store
+
+// The lowest role that may define sets.
+pub const editor_role = 1
+
+// ## Sets
+
+const slug_bytes = ascii_set("abcdefghijklmnopqrstuvwxyz0123456789-")
+
+// The id that an editor gives to a set or a sticker, such as "barn-owl".
+pub type Slug = Text
+  where 1 <= it.size <= 32 and it.bytes.all(byte => slug_bytes.has(byte)),
+    "must be 1 to 32 lower-case letters, digits or hyphens"
+
+pub type Title = Text where not it.is_blank() and it.size <= 120, "must be 1 to 120 bytes of text"
+pub type Bonus = Int where 0 <= it <= 1_000_000
+
+// Each draw picks a sticker in proportion to its weight.
+pub table Rarity | weight: Int {
+  common         | 20
+  uncommon       | 8
+  rare           | 3
+  legendary      | 1
+}
+
+pub data Sticker { id: Slug, name: Title, rarity: Rarity }
+pub type Stickers = List<Sticker> where 1 <= it.size <= 50, "must have 1 to 50 stickers"
+
+// A set fills one page of an album. Packets only draw from the sets that are in print.
+pub data StickerSet { title: Title, bonus: Bonus, stickers: Stickers, in_print: Bool = true }
+
+pub data SetIndexes { sticker: store.Index<Text> }
+
+pub SetIndexes is store.Indexes<Text, StickerSet> {
+  fn add_keys(edit self, _id: Text, set: StickerSet) {
+    for sticker in set.stickers { @sticker.add_unique(sticker.id) }
+  }
+}
+
+// ## The state
+
+pub type State {
+  pub sets: store.Table<Text, StickerSet, store.InMemory, SetIndexes> = store.Table(),
+}
+
+pub State is store.Tables
+
+pub const database = saved_state.Database<State>.new()
