@@ -1,20 +1,36 @@
 // The sets of stickers, which an editor defines.
 import error
 import json { Json }
-import server/http { Created, Reply, Request, Response, Staff }
+import server/http { Created, Reply, Request, Response, SignedIn, Staff }
 import server/verbs { Verbs }
+import ./paging { Paged, paged, Wanted }
 import ./state { Bonus, database, Slug, Sticker, StickerSet, Stickers, Title }
 
 // Opening a packet reads every set.
 const max_sets = 500
 
-pub fn add_routes(edit router: http.Router<Text>) { router.write("POST /sets", publish) }
+pub fn add_routes(edit router: http.Router<Text>) {
+  router.read("GET /sets", list)
+  router.read("GET /sets/:id", show)
+  router.write("POST /sets", publish)
+  router.write("PATCH /sets/:id", set_in_print)
+}
 
 data NewSet is Json { id: Slug, title: Title, bonus: Bonus, stickers: Stickers }
 data SetView is Json { id: Text, title: Text, bonus: Int, in_print: Bool, stickers: List<Sticker> }
 
 fn view(id: Str, set: StickerSet) -> SetView {
   SetView { id, title: set.title, bonus: set.bonus, in_print: set.in_print, stickers: set.stickers }
+}
+
+fn list(_: SignedIn<Text>, request: Request, wanted: Wanted) -> Paged<SetView> {
+  database.read(request, state => {
+    paged(state.sets.all().page(wanted.from, wanted.limit, (id, set) => view(id, set)))
+  })
+}
+
+fn show(_: SignedIn<Text>, id: Str) -> SetView {
+  view(id, error.found(database.state().sets.get(id)))
 }
 
 fn publish(editor: Staff<Text>, request: Request, new: NewSet) -> Response {
@@ -38,5 +54,16 @@ fn publish(editor: Staff<Text>, request: Request, new: NewSet) -> Response {
 
     state.sets.insert(new.id, set)
     Created(view(new.id, set)).respond()
+  })
+}
+
+data Printing is Json { in_print: Bool }
+
+fn set_in_print(editor: Staff<Text>, request: Request, id: Str, printing: Printing) -> Response {
+  database.write(request, editor, (state, _) => {
+    var set = error.found(state.sets.get(id))
+    set.in_print = printing.in_print
+    state.sets.put(id, set)
+    http.json_of(200, view(id, set))
   })
 }

@@ -42,3 +42,30 @@ test "a malformed set is refused" {
     }
   })
 }
+
+test "collectors can page through the sets" {
+  with_server(() => {
+    (edna, ann) = (editor(), sign_up("ann"))
+    for id in ["fish", "birds", "moths"] { _ = edna.post("/sets", set_json(id, ["{id}-1"])) }
+
+    first = ann.get("/sets?limit=2")
+    expect first.text_at("items.0.id") == "birds" and first.int_at("items.size") == 2
+    last = ann.get("/sets?from={first.text_at("next")}")
+    expect last.text_at("items.0.id") == "moths" and last.json_at("next") == "null"
+    expect ann.get("/sets/fish").text_at("stickers.0.id") == "fish-1"
+    expect ann.get("/sets/cats").status() == 404
+  })
+}
+
+test "only an editor can take a set out of print" {
+  with_server(() => {
+    (edna, ann, retire) = (editor(), sign_up("ann"), `{"in_print":false}`)
+    _ = edna.post("/sets", set_json("birds", ["owl"]))
+    expect ann.patch("/sets/birds", retire).status() == 403
+    expect edna.patch("/sets/cats", retire).status() == 404
+    expect ann.get("/sets/birds").json_at("in_print") == "true"
+
+    expect edna.patch("/sets/birds", retire).status() == 200
+    expect ann.get("/sets/birds").json_at("in_print") == "false"
+  })
+}

@@ -2,20 +2,25 @@
 import server/access_test { Customer }
 import server/request_search
 import server/scenarios
-import ./scenes { editor, set_json, sign_up, with_server }
+import ./scenes { editor, log_in, set_json, sign_up, with_server }
 
 with scenarios
 
 // Creates one collector, and takes them through the game.
 fn set_up_customer(name: Str) -> Customer {
-  (collector, edna) = (sign_up(name), editor())
+  (collector, spare, edna) = (sign_up(name), log_in(name), editor())
   _ = edna.post("/sets", set_json("set-{name}", ["one-{name}", "two-{name}"]))
-  Customer { people: [collector], staff: [edna], staff_only: ["POST /sets"] }
+  Customer {
+    people: [collector],
+    staff: [edna],
+    staff_only: ["POST PATCH /sets/*"],
+    leavers: [(spare, spare.new_request("POST", "/logout", ""))],
+  }
 }
 
 test "each route keeps collectors apart" {
   set_time_limit(5m)
-  access_test.run(with_server, set_up_customer)
+  access_test.run(with_server, set_up_customer, [:shared("GET /sets/*")])
 }
 
 // This sends thousands of generated requests, and fails if one breaks a rule, causes a panic or
