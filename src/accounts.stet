@@ -2,7 +2,8 @@
 import server/http { Anyone, NoLimit, Request, Response, SignedIn }
 import server/members
 import server/verbs { Verbs }
-import ./state { database }
+import ./draw { Seed }
+import ./state { Collector, database, editor_role, State }
 
 pub fn add_routes(edit router: http.Router<Text>) {
   router.write("POST /logout", log_out)
@@ -14,9 +15,29 @@ pub fn add_routes(edit router: http.Router<Text>) {
   })
 }
 
+// Adds the editor that the settings name, if they're new. An editor may collect too.
+pub fn add_editor() {
+  members.add_admin_from_env_with(
+    "EDITOR_NAME",
+    "EDITOR_PASSWORD",
+    database,
+    editor_role,
+    (draft, member) => { add_collector(edit draft.state, member) },
+  )
+}
+
+fn add_collector(edit state: State, member: members.NewMember) {
+  seed = Seed(Random.bytes(8).load_le64(0))
+  state.collectors.insert(member.id, Collector { name: member.name, seed })
+}
+
 // server/members limits the rate of these two itself.
 fn join(_: Anyone<NoLimit>, request: Request) -> Response {
-  members.sign_up_by_name(request, database)
+  login = members.login_in(request, "name")
+  members.sign_up_and_log_in(request, login, database, (draft, member) => {
+    add_collector(edit draft.state, member)
+    member.to_member().to_response(201)
+  })
 }
 
 fn log_in(_: Anyone<NoLimit>, request: Request) -> Response {

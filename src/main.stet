@@ -6,6 +6,7 @@
 import cores
 import settings
 import system
+import zone
 import server/auth
 import server/config
 import server/http
@@ -13,11 +14,13 @@ import server/members
 import server/saved_state
 import ./accounts
 import ./catalog
+import ./packets
 import ./state { database, editor_role }
 
 fn add_routes(edit router: http.Router<Text>) {
   accounts.add_routes(edit router)
   catalog.add_routes(edit router)
+  packets.add_routes(edit router)
   router.health("/healthz", () => true)
 }
 
@@ -25,7 +28,8 @@ fn sign_in(request: http.SignInRequest) -> auth.SignIn<Text> {
   members.identify_caller(request, database.members())
 }
 
-// HOSTS lists the names that the server answers to, and DATA is the folder for its data.
+// HOSTS lists the names that the server answers to, DATA is the folder for its data, and TZ is the
+// zone whose midnight ends the day.
 fn main() {
   system.private_file_modes()  // so that this machine's other users can't read what it saves
   host = settings.host("HOST") else "127.0.0.1"
@@ -34,8 +38,9 @@ fn main() {
 
   // Check the settings first, since opening the data may upgrade it, and that can't be undone.
   http_config.validate(host)
-  with saved_state.Store = database.open() {
-    members.add_admin_from_env("EDITOR_NAME", "EDITOR_PASSWORD", database, role: editor_role)
+  game_zone = zone.local(system.time_zone())
+  with saved_state.Store = database.open(), settings.Given = settings.give(game_zone) {
+    accounts.add_editor()
     cores.each(config.core_count(port), _ => {
       http.serve(
         host,

@@ -6,10 +6,20 @@ import ./scenes { editor, log_in, set_json, sign_up, with_server }
 
 with scenarios
 
+// Every packet has five owls.
+fn with_owls(scene: fn()) {
+  with_server(() => {
+    _ = editor().post("/sets", set_json("birds", ["owl"]))
+    scene()
+  })
+}
+
 // Creates one collector, and takes them through the game.
 fn set_up_customer(name: Str) -> Customer {
   (collector, spare, edna) = (sign_up(name), log_in(name), editor())
-  _ = edna.post("/sets", set_json("set-{name}", ["one-{name}", "two-{name}"]))
+  _ = edna.post("/sets", set_json("set-{name}", ["gem-{name}"]))
+  _ = edna.patch("/sets/set-{name}", `{"in_print":false}`)
+  _ = collector.post("/packet", "")
   Customer {
     people: [collector],
     staff: [edna],
@@ -20,11 +30,11 @@ fn set_up_customer(name: Str) -> Customer {
 
 test "each route keeps collectors apart" {
   set_time_limit(5m)
-  access_test.run(with_server, set_up_customer, [:shared("GET /sets/*")])
+  access_test.run(with_owls, set_up_customer, [:shared("GET /sets/*")])
 }
 
 // This sends thousands of generated requests, and fails if one breaks a rule, causes a panic or
 // gets a 500.
 test "no sequence of requests breaks a rule" (seed: request_search.Seed) {
-  request_search.run(with_server, seed, set_up_customer)
+  request_search.run(with_owls, seed, set_up_customer)
 }

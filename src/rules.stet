@@ -7,7 +7,7 @@ pub State is saved_state.Stored {
 
   fn rules(before: State, after: State, edit tx: Tx) {
     // A new table won't compile until it's listed here. Give it a rule.
-    State { sets } = after
+    State { sets, collectors, copies, packets } = after
 
     // A page that gained a sticker would no longer be finished.
     sets_are_fixed = sets.all_changes(before.sets, (_, was, now) => match (was, now) {
@@ -20,5 +20,38 @@ pub State is saved_state.Stored {
 
     by_editor = tx.role >= editor_role or sets.all_changes(before.sets, (_, _, _) => false)
     tx.guard_rule("only an editor changes the sets", by_editor)
+
+    seeds_are_fixed = collectors.all_changes(before.collectors, (_, was, now) => {
+      was is none or was?.seed == now?.seed
+    })
+
+    kept_seeds = tx.keeps_rule("a collector keeps their seed", seeds_are_fixed)
+    proved require kept_seeds
+
+    // A packet's key is its collector and its day, so there can't be two.
+    opened_once = packets.all_changes(before.packets, ((collector, _), was, _) => {
+      was is none and collector == tx.user_id
+    })
+
+    kept_opened_once = tx.keeps_rule("a packet is opened once, by its collector", opened_once)
+    proved require kept_opened_once
+
+    // A copy's key has its sticker, so this fixes the number of copies of each. The exchange is
+    // made for nobody, so it can't add any.
+    none_lost_or_forged = copies.all_changes(before.copies, (id, was, now) => match (was, now) {
+      (_, none) => false
+      (some(_), some(_)) => true
+      (none, some(found)) => {
+        key = (tx.user_id, found.found_on)
+        found.owner == tx.user_id
+          and not before.packets.has(key)
+          and packets.get(key) is some(packet)
+          and packet.has(id)
+      }
+    })
+
+    kept_count =
+      tx.keeps_rule("a copy comes from a packet, and is never destroyed", none_lost_or_forged)
+    proved require kept_count
   }
 }

@@ -2,8 +2,10 @@
 // response is sent. rules.stet has what every change has to follow.
 part rules
 
+import time { Date }
 import server/saved_state { Tx }
 import server/store
+import ./draw { Seed }
 
 // The lowest role that may define sets.
 pub const editor_role = 1
@@ -42,12 +44,50 @@ pub SetIndexes is store.Indexes<Text, StickerSet> {
   }
 }
 
+// ## Collectors and their copies
+
+pub data Collector { name: Text, seed: Seed }
+
+// The copies of each sticker are numbered from 1, in the order that they were found.
+pub data CopyId { sticker: Text, serial: Int }
+pub CopyId is Ordered
+
+// `owner` and `finder` are collectors' ids.
+pub data StickerCopy { owner: Text, finder: Text, found_on: Date }
+
+pub data CopyIndexes { sticker: store.Index<Text> }
+
+pub CopyIndexes is store.Indexes<CopyId, StickerCopy> {
+  fn add_keys(edit self, id: CopyId, _held: StickerCopy) { @sticker.add(id.sticker) }
+}
+
+pub const packet_size = 5
+
+pub type Packet = List<CopyId> where it.size == packet_size
+
 // ## The state
 
 pub type State {
   pub sets: store.Table<Text, StickerSet, store.InMemory, SetIndexes> = store.Table(),
+  pub collectors: store.Table<Text, Collector> = store.Table(),  // by member id
+  pub copies: store.Table<CopyId, StickerCopy, store.InMemory, CopyIndexes> = store.Table(),
+  pub packets: store.Table<(Text, Date), Packet> = store.Table(),  // by collector and day
 }
 
 pub State is store.Tables
 
 pub const database = saved_state.Database<State>.new()
+
+pub fn State.collector(self, id: Str) -> Collector {
+  @collectors.get(id) else panic("every member is a collector, and none is removed")
+}
+
+// Returns a published sticker, with the id of its set.
+pub fn State.sticker(self, id: Str) -> (Text, Sticker) {
+  (set_id, set) = @sets.find(it => it.sticker, id) else panic("a published set is never removed")
+  (set_id, set.stickers.first_where(sticker => sticker.id == id) else panic("the index is right"))
+}
+
+pub fn State.copies_printed(self, sticker: Str) -> Int {
+  @copies.count_by(it => it.sticker, sticker)
+}

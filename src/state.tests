@@ -6,9 +6,28 @@ fn birds() -> StickerSet {
   StickerSet { title: "Birds", bonus: 100, stickers }
 }
 
+fn march(day: Int) -> Date { Date.of(2027, 3, day) else panic("March has that day") }
+
+fn owl(serial: Int) -> CopyId { CopyId { sticker: "owl", serial } }
+
+fn print_copy(edit state: State, owner: Str, found_on: Date, sticker: Str) -> CopyId {
+  id = CopyId { sticker, serial: state.copies_printed(sticker) + 1 }
+  state.copies.insert(id, StickerCopy { owner, finder: owner, found_on })
+  id
+}
+
+fn open_packet(edit state: State, owner: Str, date: Date, sticker: Str) {
+  packet = List.filled_by(5, _ => print_copy(edit state, owner, date, sticker))
+  state.packets.put((owner, date), packet)
+}
+
+// Ann has five owls, and Bo has five wrens.
 fn sample() -> State {
   var state = State {}
   state.sets.insert("birds", birds())
+  state.collectors.insert("ann", Collector { name: "Ann", seed: Seed(1) })
+  open_packet(edit state, "ann", march(1), "owl")
+  open_packet(edit state, "bo", march(1), "wren")
   state
 }
 
@@ -34,4 +53,31 @@ test "only an editor changes the sets" {
   expect broken_rule("edna", state => state.sets.put("birds", retired)) == ""
   expect broken_rule("ann", state => state.sets.put("birds", retired))
     == "only an editor changes the sets"
+}
+
+test "a collector keeps their seed" {
+  reseeded = Collector { name: "Ann", seed: Seed(2) }
+  expect broken_rule("ann", state => state.collectors.put("ann", reseeded))
+    == "a collector keeps their seed"
+}
+
+test "a packet is opened once, by its collector" {
+  rule = "a packet is opened once, by its collector"
+  expect broken_rule("ann", state => open_packet(edit state, "ann", march(2), "owl")) == ""
+  expect broken_rule("ann", state => open_packet(edit state, "ann", march(1), "owl")) == rule
+  expect broken_rule("bo", state => open_packet(edit state, "ann", march(2), "owl")) == rule
+  expect broken_rule("ann", state => state.packets.remove(("ann", march(1)))) == rule
+}
+
+test "a copy comes from a packet, and is never destroyed" {
+  rule = "a copy comes from a packet, and is never destroyed"
+  expect broken_rule("ann", state => state.copies.remove(owl(5))) == rule
+  expect broken_rule(each("ann", ""), state => {
+    _ = print_copy(edit state, "ann", march(1), "owl")
+  }) == rule
+
+  expect broken_rule("ann", state => {
+    open_packet(edit state, "ann", march(2), "owl")
+    _ = print_copy(edit state, "ann", march(2), "owl")
+  }) == rule
 }

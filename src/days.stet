@@ -1,0 +1,8 @@
+// The game's days, which turn at midnight in the server's time zone.
+import settings
+import time { Date }
+import zone { Zone }
+
+pub fn game_zone() -> Frozen<Zone> { settings.Given<Zone>.get() }
+
+pub fn date_at(moment: Moment) -> Date { game_zone().to_local(moment).date }
