@@ -13,6 +13,7 @@ import server/http
 import server/members
 import server/saved_state
 import ./accounts
+import ./album
 import ./catalog
 import ./packets
 import ./state { database, editor_role }
@@ -21,6 +22,7 @@ fn add_routes(edit router: http.Router<Text>) {
   accounts.add_routes(edit router)
   catalog.add_routes(edit router)
   packets.add_routes(edit router)
+  album.add_routes(edit router)
   router.health("/healthz", () => true)
 }
 

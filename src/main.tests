@@ -17,9 +17,8 @@ fn with_owls(scene: fn()) {
 // Creates one collector, and takes them through the game.
 fn set_up_customer(name: Str) -> Customer {
   (collector, spare, edna) = (sign_up(name), log_in(name), editor())
-  _ = edna.post("/sets", set_json("set-{name}", ["gem-{name}"]))
-  _ = edna.patch("/sets/set-{name}", `{"in_print":false}`)
-  _ = collector.post("/packet", "")
+  first = collector.post("/packet", "").int_at("stickers.0.serial")
+  _ = collector.post("/copies/owl/{first}/paste", "")
   Customer {
     people: [collector],
     staff: [edna],

@@ -53,5 +53,13 @@ pub State is saved_state.Stored {
     kept_count =
       tx.keeps_rule("a copy comes from a packet, and is never destroyed", none_lost_or_forged)
     proved require kept_count
+
+    pasted_stay = copies.all_old_rows(before.copies, held => held.place is not :pasted)
+    kept_pasted_stay = tx.keeps_rule("a pasted copy never moves", pasted_stay)
+    proved require kept_pasted_stay
+
+    only_by_owner = copies.all_old_rows(before.copies, held => held.owner == tx.user_id)
+    kept_by_owner = tx.keeps_rule("only its owner changes a copy", only_by_owner)
+    proved require kept_by_owner
   }
 }

@@ -27,3 +27,15 @@ pub fn set_json(id: Str, stickers: [Str]) -> Text {
 }
 
 pub fn refusal(reply: Reply) -> Text { "{reply.status()} {reply.text_at("error")}" }
+
+// Has the collector open today's packet while only this sticker is in print, so that they get five
+// copies of it. It's in a set of its own, which has the same id.
+pub fn deal(collector: TestClient, sticker: Str) {
+  edna = editor()
+  if edna.patch("/sets/{sticker}", `{"in_print":true}`).status() == 404 {
+    expect edna.post("/sets", set_json(sticker, [sticker])).status() == 201
+  }
+
+  expect collector.post("/packet", "").status() == 201
+  expect edna.patch("/sets/{sticker}", `{"in_print":false}`).status() == 200
+}

@@ -52,13 +52,26 @@ pub data Collector { name: Text, seed: Seed }
 pub data CopyId { sticker: Text, serial: Int }
 pub CopyId is Ordered
 
-// `owner` and `finder` are collectors' ids.
-pub data StickerCopy { owner: Text, finder: Text, found_on: Date }
+// A copy that isn't pasted is a spare.
+pub type Place = loose | pasted
 
-pub data CopyIndexes { sticker: store.Index<Text> }
+// `owner` and `finder` are collectors' ids.
+pub data StickerCopy { owner: Text, finder: Text, found_on: Date, place: Place = :loose }
+
+pub data CopyIndexes {
+  sticker: store.Index<Text>,
+  spare_of: store.Index<Text>,      // by owner
+  slot: store.Index<(Text, Text)>,  // the pasted copies, by owner and sticker
+}
 
 pub CopyIndexes is store.Indexes<CopyId, StickerCopy> {
-  fn add_keys(edit self, id: CopyId, _held: StickerCopy) { @sticker.add(id.sticker) }
+  fn add_keys(edit self, id: CopyId, held: StickerCopy) {
+    @sticker.add(id.sticker)
+    match held.place {
+      :loose => @spare_of.add(held.owner)
+      :pasted => @slot.add_unique((held.owner, id.sticker))
+    }
+  }
 }
 
 pub const packet_size = 5
@@ -82,12 +95,21 @@ pub fn State.collector(self, id: Str) -> Collector {
   @collectors.get(id) else panic("every member is a collector, and none is removed")
 }
 
+// Returns the set that a published sticker is in, with its id.
+pub fn State.set_of(self, sticker: Str) -> (Text, StickerSet) {
+  @sets.find(it => it.sticker, sticker) else panic("a published set is never removed")
+}
+
 // Returns a published sticker, with the id of its set.
 pub fn State.sticker(self, id: Str) -> (Text, Sticker) {
-  (set_id, set) = @sets.find(it => it.sticker, id) else panic("a published set is never removed")
+  (set_id, set) = @set_of(id)
   (set_id, set.stickers.first_where(sticker => sticker.id == id) else panic("the index is right"))
 }
 
 pub fn State.copies_printed(self, sticker: Str) -> Int {
   @copies.count_by(it => it.sticker, sticker)
+}
+
+pub fn State.pasted_copy(self, collector: Str, sticker: Str) -> CopyId? {
+  @copies.find(it => it.slot, (collector, sticker))?.0
 }

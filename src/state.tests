@@ -9,6 +9,7 @@ fn birds() -> StickerSet {
 fn march(day: Int) -> Date { Date.of(2027, 3, day) else panic("March has that day") }
 
 fn owl(serial: Int) -> CopyId { CopyId { sticker: "owl", serial } }
+fn wren(serial: Int) -> CopyId { CopyId { sticker: "wren", serial } }
 
 fn print_copy(edit state: State, owner: Str, found_on: Date, sticker: Str) -> CopyId {
   id = CopyId { sticker, serial: state.copies_printed(sticker) + 1 }
@@ -21,13 +22,18 @@ fn open_packet(edit state: State, owner: Str, date: Date, sticker: Str) {
   state.packets.put((owner, date), packet)
 }
 
-// Ann has five owls, and Bo has five wrens.
+fn change_copy(edit state: State, id: CopyId, change: fn(edit StickerCopy)) {
+  expect state.copies.update(id, held => change(edit held))
+}
+
+// Ann has five owls, of which the first is pasted, and Bo has five wrens.
 fn sample() -> State {
   var state = State {}
   state.sets.insert("birds", birds())
   state.collectors.insert("ann", Collector { name: "Ann", seed: Seed(1) })
   open_packet(edit state, "ann", march(1), "owl")
   open_packet(edit state, "bo", march(1), "wren")
+  change_copy(edit state, owl(1), held => held.place = :pasted)
   state
 }
 
@@ -80,4 +86,22 @@ test "a copy comes from a packet, and is never destroyed" {
     open_packet(edit state, "ann", march(2), "owl")
     _ = print_copy(edit state, "ann", march(2), "owl")
   }) == rule
+}
+
+test "a pasted copy never moves" {
+  (rule, by) = ("a pasted copy never moves", each("ann", ""))
+  expect broken_rule(by, state => change_copy(edit state, owl(1), held => held.place = :loose))
+    == rule
+  expect broken_rule(by, state => change_copy(edit state, owl(1), held => held.owner = "bo"))
+    == rule
+}
+
+test "only its owner changes a copy" {
+  rule = "only its owner changes a copy"
+  expect broken_rule("bo", state => change_copy(edit state, wren(1), held => held.place = :pasted))
+    == ""
+  expect broken_rule(
+    each("ann", ""),
+    state => change_copy(edit state, wren(1), held => held.place = :pasted),
+  ) == rule
 }

@@ -1,0 +1,80 @@
+// A collector's album, which has a page for each set, and the spares that aren't pasted into it.
+import error
+import json { Json }
+import server/http { Request, Response, SignedIn }
+import server/verbs { Verbs }
+import ./access
+import ./paging { Paged, paged, Wanted }
+import ./state { CopyId, database, Rarity, State, StickerCopy, StickerSet }
+import ./views { Card }
+
+pub fn add_routes(edit router: http.Router<Text>) {
+  router.read("GET /album", list_pages)
+  router.read("GET /album/:set", show_page)
+  router.read("GET /spares", list_spares)
+  router.write("POST /copies/:sticker/:serial/paste", paste_spare)
+}
+
+// `serial` is the number of the copy that's pasted there.
+data Slot { sticker: Text, name: Text, rarity: Rarity, serial: Int? }
+Slot is Json { writes_null = true }
+
+data PageView is Json { set: Text, title: Text, missing: Int, slots: List<Slot> }
+
+fn page_view(state: State, collector: Str, set_id: Str, set: StickerSet) -> PageView {
+  slots = set.stickers.map(sticker => Slot {
+    sticker: sticker.id,
+    name: sticker.name,
+    rarity: sticker.rarity,
+    serial: state.pasted_copy(collector, sticker.id)?.serial,
+  })
+
+  PageView {
+    set: set_id,
+    title: set.title,
+    missing: slots.count(slot => slot.serial is none),
+    slots,
+  }
+}
+
+fn list_pages(caller: SignedIn<Text>, request: Request, wanted: Wanted) -> Paged<PageView> {
+  database.read(request, state => {
+    paged(
+      state.sets.all()
+        .page(wanted.from, wanted.limit, (id, set) => page_view(state, caller.id, id, set))
+    )
+  })
+}
+
+fn show_page(caller: SignedIn<Text>, request: Request, set: Str) -> PageView {
+  database.read(
+    request,
+    state => page_view(state, caller.id, set, error.found(state.sets.get(set))),
+  )
+}
+
+data SpareView is Json { card: Card, fills_a_gap: Bool }
+
+fn list_spares(caller: SignedIn<Text>, request: Request, wanted: Wanted) -> Paged<SpareView> {
+  database.read(request, state => {
+    spares = state.copies.all_with_key(it => it.spare_of, caller.id)
+    paged(spares.page(wanted.from, wanted.limit, (id, _) => SpareView {
+      card: views.card(state, id),
+      fills_a_gap: state.pasted_copy(caller.id, id.sticker) is none,
+    }))
+  })
+}
+
+fn paste_spare(caller: SignedIn<Text>, request: Request, sticker: Str, serial: Int) -> Response {
+  database.write(request, caller, (state, tx) => {
+    id = CopyId { sticker, serial }
+    held = access.own_spare(state, tx, id)
+    if state.pasted_copy(held.owner, sticker) is not none {
+      fail error.conflict("Your album has that sticker.", code: "slot_filled")
+    }
+
+    state.copies.put(id, StickerCopy { ..held, place: :pasted })
+    (set_id, set) = state.set_of(sticker)
+    http.json_of(200, page_view(state, held.owner, set_id, set))
+  })
+}
