@@ -6,7 +6,7 @@ import server/verbs { Verbs }
 import ./access
 import ./paging { Paged, paged, Wanted }
 import ./state { CopyId, database, Rarity, State, StickerCopy, StickerSet }
-import ./views { Card }
+import ./views { Card, OfferView }
 
 pub fn add_routes(edit router: http.Router<Text>) {
   router.read("GET /album", list_pages)
@@ -53,18 +53,20 @@ fn show_page(caller: SignedIn<Text>, request: Request, set: Str) -> PageView {
   )
 }
 
-data SpareView is Json { card: Card, fills_a_gap: Bool }
+data SpareView is Json { card: Card, fills_a_gap: Bool, offer: OfferView? }
 
 fn list_spares(caller: SignedIn<Text>, request: Request, wanted: Wanted) -> Paged<SpareView> {
   database.read(request, state => {
     spares = state.copies.all_with_key(it => it.spare_of, caller.id)
-    paged(spares.page(wanted.from, wanted.limit, (id, _) => SpareView {
+    paged(spares.page(wanted.from, wanted.limit, (id, held) => SpareView {
       card: views.card(state, id),
       fills_a_gap: state.pasted_copy(caller.id, id.sticker) is none,
+      offer: views.offer(held),
     }))
   })
 }
 
+// Pasting a spare withdraws any offer of it.
 fn paste_spare(caller: SignedIn<Text>, request: Request, sticker: Str, serial: Int) -> Response {
   database.write(request, caller, (state, tx) => {
     id = CopyId { sticker, serial }

@@ -15,6 +15,7 @@ import server/saved_state
 import ./accounts
 import ./album
 import ./catalog
+import ./offers
 import ./packets
 import ./state { database, editor_role }
 
@@ -23,6 +24,7 @@ fn add_routes(edit router: http.Router<Text>) {
   catalog.add_routes(edit router)
   packets.add_routes(edit router)
   album.add_routes(edit router)
+  offers.add_routes(edit router)
   router.health("/healthz", () => true)
 }
 

@@ -2,14 +2,16 @@
 import server/access_test { Customer }
 import server/request_search
 import server/scenarios
-import ./scenes { editor, log_in, set_json, sign_up, with_server }
+import ./scenes { editor, log_in, offer, set_json, sign_up, with_server }
 
 with scenarios
 
-// Every packet has five owls.
+// Every packet has five owls, and nobody has a dodo.
 fn with_owls(scene: fn()) {
   with_server(() => {
     _ = editor().post("/sets", set_json("birds", ["owl"]))
+    _ = editor().post("/sets", set_json("gone", ["dodo"]))
+    _ = editor().patch("/sets/gone", `{"in_print":false}`)
     scene()
   })
 }
@@ -19,6 +21,7 @@ fn set_up_customer(name: Str) -> Customer {
   (collector, spare, edna) = (sign_up(name), log_in(name), editor())
   first = collector.post("/packet", "").int_at("stickers.0.serial")
   _ = collector.post("/copies/owl/{first}/paste", "")
+  _ = offer(collector, "owl/{first + 1}", ["dodo"])
   Customer {
     people: [collector],
     staff: [edna],
@@ -29,7 +32,7 @@ fn set_up_customer(name: Str) -> Customer {
 
 test "each route keeps collectors apart" {
   set_time_limit(5m)
-  access_test.run(with_owls, set_up_customer, [:shared("GET /sets/*")])
+  access_test.run(with_owls, set_up_customer, [:shared("GET /sets/*"), :shared("GET /offers")])
 }
 
 // This sends thousands of generated requests, and fails if one breaks a rule, causes a panic or

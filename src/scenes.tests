@@ -1,5 +1,6 @@
 // Helpers for the tests that run the real server on a simulated network, disk and clock. A scene
 // begins on 2027-03-01, just after 09:00 UTC.
+import json
 import server/scenarios { Reply, TestClient, anonymous, as_user }
 import ./main
 
@@ -38,4 +39,9 @@ pub fn deal(collector: TestClient, sticker: Str) {
 
   expect collector.post("/packet", "").status() == 201
   expect edna.patch("/sets/{sticker}", `{"in_print":false}`).status() == 200
+}
+
+// Offers a spare, which is written as "owl/1".
+pub fn offer(collector: TestClient, spare: Str, wishes: List<Text>) -> Reply {
+  collector.put("/copies/{spare}/offer", json.object().put("wishes", wishes).finish())
 }

@@ -52,23 +52,38 @@ pub data Collector { name: Text, seed: Seed }
 pub data CopyId { sticker: Text, serial: Int }
 pub CopyId is Ordered
 
+// The stickers that would do in return for a spare, best first.
+pub type Wishes = List<Slug> where 1 <= it.size <= 20, "must have 1 to 20 stickers"
+
+// Later offers have greater ids.
+pub data Offer { id: Text, wishes: Wishes }
+
 // A copy that isn't pasted is a spare.
-pub type Place = loose | pasted
+pub type Place = loose | offered(Offer) | pasted
 
 // `owner` and `finder` are collectors' ids.
 pub data StickerCopy { owner: Text, finder: Text, found_on: Date, place: Place = :loose }
 
 pub data CopyIndexes {
   sticker: store.Index<Text>,
-  spare_of: store.Index<Text>,      // by owner
-  slot: store.Index<(Text, Text)>,  // the pasted copies, by owner and sticker
+  holder: store.Index<(Text, Text)>,  // by owner and sticker
+  spare_of: store.Index<Text>,        // by owner
+  slot: store.Index<(Text, Text)>,    // the pasted copies, by owner and sticker
+  offered_by: store.Index<Text>,
+  market: store.Index<(Text, Text)>,  // the offered copies, by sticker and offer id
 }
 
 pub CopyIndexes is store.Indexes<CopyId, StickerCopy> {
   fn add_keys(edit self, id: CopyId, held: StickerCopy) {
     @sticker.add(id.sticker)
+    @holder.add((held.owner, id.sticker))
     match held.place {
       :loose => @spare_of.add(held.owner)
+      :offered(offer) => {
+        @spare_of.add(held.owner)
+        @offered_by.add(held.owner)
+        @market.add((id.sticker, offer.id))
+      }
       :pasted => @slot.add_unique((held.owner, id.sticker))
     }
   }
@@ -112,4 +127,9 @@ pub fn State.copies_printed(self, sticker: Str) -> Int {
 
 pub fn State.pasted_copy(self, collector: Str, sticker: Str) -> CopyId? {
   @copies.find(it => it.slot, (collector, sticker))?.0
+}
+
+// Returns whether the collector has a copy of the sticker, pasted or spare.
+pub fn State.has_sticker(self, collector: Str, sticker: Str) -> Bool {
+  @copies.count_by(it => it.holder, (collector, sticker)) > 0
 }
