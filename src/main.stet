@@ -15,6 +15,7 @@ import server/saved_state
 import ./accounts
 import ./album
 import ./catalog
+import ./exchange
 import ./offers
 import ./packets
 import ./state { database, editor_role }
@@ -25,6 +26,7 @@ fn add_routes(edit router: http.Router<Text>) {
   packets.add_routes(edit router)
   album.add_routes(edit router)
   offers.add_routes(edit router)
+  exchange.schedule(edit router)
   router.health("/healthz", () => true)
 }
 

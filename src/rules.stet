@@ -4,10 +4,11 @@ part of state
 
 pub State is saved_state.Stored {
   keeps_members = true
+  keeps_jobs = true
 
   fn rules(before: State, after: State, edit tx: Tx) {
     // A new table won't compile until it's listed here. Give it a rule.
-    State { sets, collectors, copies, packets } = after
+    State { sets, collectors, copies, packets, swaps } = after
 
     // A page that gained a sticker would no longer be finished.
     sets_are_fixed = sets.all_changes(before.sets, (_, was, now) => match (was, now) {
@@ -58,8 +59,36 @@ pub State is saved_state.Stored {
     kept_pasted_stay = tx.keeps_rule("a pasted copy never moves", pasted_stay)
     proved require kept_pasted_stay
 
-    only_by_owner = copies.all_old_rows(before.copies, held => held.owner == tx.user_id)
-    kept_by_owner = tx.keeps_rule("only its owner changes a copy", only_by_owner)
+    only_by_owner = copies.all_old_rows(before.copies, held => {
+      held.owner == tx.user_id or (tx.user_id == "" and held.place is :offered(_))
+    })
+
+    kept_by_owner =
+      tx.keeps_rule("only its owner changes a copy, or the exchange if it's offered", only_by_owner)
     proved require kept_by_owner
+
+    swaps_are_fair = copies.all_changes(before.copies, (id, was, now) => match was {
+      none => true
+      some(held) => now?.owner == held.owner or is_repaid(before, after, (id, tx.now), held)
+    })
+
+    tx.guard_rule(
+      "nobody gives up a copy without receiving one that they asked for",
+      swaps_are_fair,
+    )
+
+    history_is_fixed = swaps.all_old_rows(before.swaps, _ => false)
+    kept_history = tx.keeps_rule("a swap's record never changes", history_is_fixed)
+    proved require kept_history
   }
+}
+
+// Returns whether the owner of a copy that was `given` has just received one that they wished for.
+fn is_repaid(before: State, after: State, id: SwapId, given: StickerCopy) -> Bool {
+  :offered(offer) = given.place else return false
+  swap = after.swaps.get(id) else return false
+  offer.wishes.any(wish => wish == swap.in_return.sticker)
+    and before.copies.get(swap.in_return) is some(was)
+    and was.owner != given.owner
+    and after.copies.get(swap.in_return)?.owner == given.owner
 }

@@ -1,7 +1,7 @@
 // Helpers for the tests that run the real server on a simulated network, disk and clock. A scene
 // begins on 2027-03-01, just after 09:00 UTC.
 import json
-import server/scenarios { Reply, TestClient, anonymous, as_user }
+import server/scenarios { Reply, TestClient, anonymous, as_user, day, move_clock, wait }
 import ./main
 
 pub fn with_server(scene: fn()) {
@@ -44,4 +44,32 @@ pub fn deal(collector: TestClient, sticker: Str) {
 // Offers a spare, which is written as "owl/1".
 pub fn offer(collector: TestClient, spare: Str, wishes: List<Text>) -> Reply {
   collector.put("/copies/{spare}/offer", json.object().put("wishes", wishes).finish())
+}
+
+// Lists the collector's spares, as in "owl/1 owl/2".
+pub fn spares(collector: TestClient) -> Text {
+  reply = collector.get("/spares")
+  List
+    .filled_by(reply.int_at("items.size"), i => {
+      "{reply.text_at("items.{i}.card.sticker")}/{reply.int_at("items.{i}.card.serial")}"
+    })
+    .join(" ")
+}
+
+// Ann offers an owl for a wren, Bo a wren for a rook, and Cy a rook for an owl.
+pub fn three_in_a_circle() -> (TestClient, TestClient, TestClient) {
+  (ann, bo, cy) = (sign_up("ann"), sign_up("bo"), sign_up("cy"))
+  deal(ann, "owl")
+  deal(bo, "wren")
+  deal(cy, "rook")
+  expect offer(ann, "owl/1", ["wren"]).status() == 200
+  expect offer(bo, "wren/1", ["rook"]).status() == 200
+  expect offer(cy, "rook/1", ["owl"]).status() == 200
+  (ann, bo, cy)
+}
+
+// Moves to the same time tomorrow, and lets the night's work finish.
+pub fn pass_midnight() {
+  move_clock(day)
+  wait(5s)
 }

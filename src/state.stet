@@ -93,6 +93,23 @@ pub const packet_size = 5
 
 pub type Packet = List<CopyId> where it.size == packet_size
 
+// ## Swaps
+
+// One copy's move in a circle. `from` gave it to `to`, and got `in_return` from the next position.
+pub data Swap { night: Date, circle: Text, position: Size, from: Text, to: Text, in_return: CopyId }
+
+// The copy that moved, and when.
+pub type SwapId = (CopyId, Moment)
+
+pub data SwapIndexes { in_return: store.Index<SwapId> }
+
+pub SwapIndexes is store.Indexes<SwapId, Swap> {
+  fn add_keys(edit self, id: SwapId, swap: Swap) {
+    // One copy can't be what was received in return for two.
+    @in_return.add_unique((swap.in_return, id.1))
+  }
+}
+
 // ## The state
 
 pub type State {
@@ -100,6 +117,7 @@ pub type State {
   pub collectors: store.Table<Text, Collector> = store.Table(),  // by member id
   pub copies: store.Table<CopyId, StickerCopy, store.InMemory, CopyIndexes> = store.Table(),
   pub packets: store.Table<(Text, Date), Packet> = store.Table(),  // by collector and day
+  pub swaps: store.Table<SwapId, Swap, store.InMemory, SwapIndexes> = store.Table(),
 }
 
 pub State is store.Tables

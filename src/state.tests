@@ -26,7 +26,21 @@ fn change_copy(edit state: State, id: CopyId, change: fn(edit StickerCopy)) {
   expect state.copies.update(id, held => change(edit held))
 }
 
-// Ann has five owls, of which the first is pasted, and Bo has five wrens.
+fn put_on_offer(edit state: State, id: CopyId, wish: Slug) {
+  change_copy(edit state, id, held => held.place = :offered(Offer { id: "1", wishes: [wish] }))
+}
+
+fn swap_record(from: Str, to: Str, in_return: CopyId) -> Swap {
+  Swap { night: march(2), circle: "1", position: 0, from, to, in_return }
+}
+
+fn give(edit state: State, id: CopyId, to: Str, in_return: CopyId) {
+  held = state.copies.get(id) else panic("the sample has it")
+  state.copies.put(id, StickerCopy { ..held, owner: to, place: :loose })
+  state.swaps.insert((id, Moment.epoch()), swap_record(held.owner, to, in_return))
+}
+
+// Ann has five owls, of which the first is pasted, and Bo has five wrens. Some are on offer.
 fn sample() -> State {
   var state = State {}
   state.sets.insert("birds", birds())
@@ -34,6 +48,10 @@ fn sample() -> State {
   open_packet(edit state, "ann", march(1), "owl")
   open_packet(edit state, "bo", march(1), "wren")
   change_copy(edit state, owl(1), held => held.place = :pasted)
+  put_on_offer(edit state, owl(2), "wren")
+  put_on_offer(edit state, wren(2), "owl")
+  put_on_offer(edit state, wren(3), "rook")
+  state.swaps.insert((owl(5), Moment.epoch() - 24h), swap_record("bo", "ann", wren(5)))
   state
 }
 
@@ -96,12 +114,40 @@ test "a pasted copy never moves" {
     == rule
 }
 
-test "only its owner changes a copy" {
-  rule = "only its owner changes a copy"
+test "only its owner changes a copy, or the exchange if it's offered" {
+  rule = "only its owner changes a copy, or the exchange if it's offered"
+  expect broken_rule("bo", state => change_copy(edit state, owl(2), held => held.place = :loose))
+    == rule
   expect broken_rule("bo", state => change_copy(edit state, wren(1), held => held.place = :pasted))
     == ""
   expect broken_rule(
     each("ann", ""),
     state => change_copy(edit state, wren(1), held => held.place = :pasted),
   ) == rule
+}
+
+fn trade(edit state: State, anns: CopyId, bos: CopyId) {
+  give(edit state, anns, "bo", in_return: bos)
+  give(edit state, bos, "ann", in_return: anns)
+}
+
+test "nobody gives up a copy without receiving one that they asked for" {
+  rule = "nobody gives up a copy without receiving one that they asked for"
+  expect broken_rule("", state => trade(edit state, owl(2), wren(2))) == ""
+
+  // Bo asked for a rook, Ann's wren never arrives, and Ann makes a gift.
+  expect broken_rule("", state => trade(edit state, owl(2), wren(3))) == rule
+  expect broken_rule("", state => give(edit state, owl(2), "bo", in_return: wren(2))) == rule
+  expect broken_rule("ann", state => change_copy(edit state, owl(3), held => held.owner = "bo"))
+    == rule
+}
+
+test "one copy can't repay two" {
+  expect sample().swaps
+    .has_conflict((owl(4), Moment.epoch() - 24h), swap_record("bo", "ann", wren(5)))
+}
+
+test "a swap's record never changes" {
+  expect broken_rule("", state => state.swaps.remove((owl(5), Moment.epoch() - 24h)))
+    == "a swap's record never changes"
 }

@@ -1,0 +1,46 @@
+// The exchange at midnight. It's one change, so a crash leaves either every circle swapped or none.
+import server/http
+import server/jobs
+import server/saved_state { Tx }
+import ./circles { Bid }
+import ./days
+import ./state { CopyId, database, State, StickerCopy, Swap }
+
+// If the server is down at midnight, the exchange is held when it next starts.
+pub fn schedule(edit router: http.Router<Text>) {
+  router.background(() => jobs.daily(database, "exchange", days.game_zone(), hold))
+}
+
+pub fn hold(edit state: State, edit tx: Tx) {
+  market = state.copies.all_by(it => it.market).to_list()
+  bids = market.map(((id, held)) => bid_for(state, id, held))
+  found = circles.find(bids)
+  for circle in found {
+    swap_around(edit state, circle.map(at => market[at].0), tx.new_id(), tx.now)
+  }
+
+  swaps = found.sum(circle => circle.size)
+  tx.log_after_commit("exchange: {market.size} offers, {swaps} swapped, {found.size} circles")
+}
+
+// A collector may have come by a sticker since they wished for it, and then the wish is passed
+// over. That also keeps them from trading with themselves.
+fn bid_for(state: State, id: CopyId, held: StickerCopy) -> Bid {
+  :offered(offer) = held.place else panic("only offered copies are in the market")
+  wishes = offer.wishes.filter(wish => not state.has_sticker(held.owner, wish))
+  Bid { collector: held.owner, sticker: id.sticker, wishes }
+}
+
+// Gives the owner of each copy the next one, and the owner of the last the first.
+fn swap_around(edit state: State, ids: [CopyId], circle: Str, now: Moment) {
+  before = ids.map(id => state.copies.get(id) else panic("a copy is never destroyed"))
+  for position, id in ids {
+    previous = (position + ids.size - 1) % ids.size
+    (from, to) = (before[position].owner, before[previous].owner)
+    state.copies.put(id, StickerCopy { ..before[position], owner: to, place: :loose })
+
+    in_return = ids[(position + 1) % ids.size]
+    swap = Swap { night: days.date_at(now), circle, position, from, to, in_return }
+    state.swaps.insert((id, now), swap)
+  }
+}

@@ -1,0 +1,106 @@
+import tasks
+import server/scenarios { checkpoint, day, kill, move_clock, start, stored_rows, wait }
+import ./scenes { deal, offer, pass_midnight, sign_up, spares, three_in_a_circle, with_server }
+
+with scenarios
+
+test "at midnight, and no sooner, the stickers go around the circle" {
+  with_server(() => {
+    (ann, bo, cy) = three_in_a_circle()
+    move_clock(14h + 58m)
+    wait(30s)
+    expect stored_rows("swaps").is_empty()
+
+    wait(2m)
+    expect spares(ann) == "owl/2 owl/3 owl/4 owl/5 wren/1"
+    expect spares(bo) == "rook/1 wren/2 wren/3 wren/4 wren/5"
+    expect spares(cy) == "owl/1 rook/2 rook/3 rook/4 rook/5"
+    expect ann.get("/offers").int_at("items.size") == 0
+  })
+}
+
+test "pasting a copy breaks its circle, and the other offers wait for another night" {
+  with_server(() => {
+    (ann, bo, _) = three_in_a_circle()
+    _ = bo.post("/copies/wren/1/paste", "")
+    pass_midnight()
+    expect stored_rows("swaps").is_empty() and ann.get("/offers").int_at("items.size") == 2
+
+    _ = offer(bo, "wren/2", ["rook"])
+    pass_midnight()
+    expect spares(ann) == "owl/2 owl/3 owl/4 owl/5 wren/2"
+    expect bo.get("/album/wren").int_at("slots.0.serial") == 1
+  })
+}
+
+test "a wish that has come true isn't filled again, that night or later" {
+  with_server(() => {
+    (ann, bo, cy) = three_in_a_circle()
+    _ = offer(ann, "owl/2", ["wren"])
+    _ = offer(bo, "wren/2", ["owl"])
+    _ = cy.delete("/copies/rook/1/offer")
+    _ = offer(bo, "wren/1", ["owl"])
+    for _ in 0..2 {
+      pass_midnight()
+      expect spares(ann) == "owl/2 owl/3 owl/4 owl/5 wren/2"
+    }
+  })
+}
+
+test "nor is one for a sticker that turned up in a packet" {
+  with_server(() => {
+    (ann, bo, _) = three_in_a_circle()
+    _ = bo.delete("/copies/wren/1/offer")
+    pass_midnight()
+    deal(ann, "wren")
+    _ = offer(bo, "wren/1", ["rook"])
+    pass_midnight()
+    expect stored_rows("swaps").is_empty()
+  })
+}
+
+test "an exchange that was missed is held when the server starts" {
+  with_server(() => {
+    (ann, _, _) = three_in_a_circle()
+    kill()
+    move_clock(day * 3)
+    start([])
+    wait(5s)
+    expect spares(ann) == "owl/2 owl/3 owl/4 owl/5 wren/1"
+  })
+}
+
+test "whatever fails at midnight, the circle is swapped once" {
+  with_server(() => {
+    (ann, bo, cy) = three_in_a_circle()
+    simulate(pass_midnight)
+    wait(2m)
+    expect stored_rows("swaps").size == 3
+    expect spares(ann) == "owl/2 owl/3 owl/4 owl/5 wren/1"
+    expect spares(bo) == "rook/1 wren/2 wren/3 wren/4 wren/5"
+    expect spares(cy) == "owl/1 rook/2 rook/3 rook/4 rook/5"
+  })
+}
+
+test "a paste that races with the exchange either stops the circle or is refused" {
+  with_server(() => {
+    (ann, bo, _) = three_in_a_circle()
+    to_midnight = 24h - Duration.from_ms(checkpoint().at % 86_400_000)
+    move_clock(to_midnight - 5s)
+
+    // A simulation resumes tasks a little late, so only the first of these is sure to be in time.
+    lead = each(-2s, -20ms, -1ms, 0ms, 20ms)
+    status = simulate(only: [], () => {
+      wait(5s + lead)
+      bo.post("/copies/wren/1/paste", "").status()
+    })
+
+    wait(5s)
+    if lead == -2s { expect status == 200 }
+    if status == 200 {
+      expect stored_rows("swaps").is_empty() and bo.get("/album/wren").int_at("missing") == 0
+    } else {
+      expect status == 403 and spares(ann) == "owl/2 owl/3 owl/4 owl/5 wren/1"
+    }
+  })
+}
