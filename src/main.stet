@@ -19,6 +19,7 @@ import ./exchange
 import ./offers
 import ./packets
 import ./state { database, editor_role }
+import ./travels
 
 fn add_routes(edit router: http.Router<Text>) {
   accounts.add_routes(edit router)
@@ -26,6 +27,7 @@ fn add_routes(edit router: http.Router<Text>) {
   packets.add_routes(edit router)
   album.add_routes(edit router)
   offers.add_routes(edit router)
+  travels.add_routes(edit router)
   exchange.schedule(edit router)
   router.health("/healthz", () => true)
 }

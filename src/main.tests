@@ -32,7 +32,14 @@ fn set_up_customer(name: Str) -> Customer {
 
 test "each route keeps collectors apart" {
   set_time_limit(5m)
-  access_test.run(with_owls, set_up_customer, [:shared("GET /sets/*"), :shared("GET /offers")])
+
+  // Any collector may look at the sets, the offers and the swaps.
+  access_test.run(with_owls, set_up_customer, [
+    :shared("GET /sets/*"),
+    :shared("GET /offers"),
+    :shared("GET /copies/*"),
+    :shared("GET /circles/*"),
+  ])
 }
 
 // This sends thousands of generated requests, and fails if one breaks a rule, causes a panic or

@@ -101,10 +101,12 @@ pub data Swap { night: Date, circle: Text, position: Size, from: Text, to: Text,
 // The copy that moved, and when.
 pub type SwapId = (CopyId, Moment)
 
-pub data SwapIndexes { in_return: store.Index<SwapId> }
+pub data SwapIndexes { circle: store.Index<(Text, Int)>, in_return: store.Index<SwapId> }
 
 pub SwapIndexes is store.Indexes<SwapId, Swap> {
   fn add_keys(edit self, id: SwapId, swap: Swap) {
+    @circle.add((swap.circle, swap.position))
+
     // One copy can't be what was received in return for two.
     @in_return.add_unique((swap.in_return, id.1))
   }

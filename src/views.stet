@@ -1,6 +1,7 @@
 // The parts that several replies share.
 import json { Json }
-import ./state { CopyId, Rarity, State, StickerCopy }
+import time { Date }
+import ./state { CopyId, Rarity, State, StickerCopy, Swap }
 
 // One numbered copy, as it looks in the hand.
 pub data Card is Json { sticker: Text, serial: Int, name: Text, rarity: Rarity, set: Text }
@@ -15,4 +16,18 @@ pub data OfferView is Json { wishes: List<Text> }
 pub fn offer(held: StickerCopy) -> OfferView? {
   :offered(terms) = held.place else return none
   OfferView { wishes: terms.wishes.map(wish => Text(wish)) }
+}
+
+// On that night, `from` gave a copy to `to`, and got another from the next collector in the circle.
+pub data SwapView is Json { night: Date, circle: Text, from: Text, to: Text, gave: Card, got: Card }
+
+pub fn swap(state: State, moved: CopyId, record: Swap) -> SwapView {
+  SwapView {
+    night: record.night,
+    circle: record.circle,
+    from: state.collector(record.from).name,
+    to: state.collector(record.to).name,
+    gave: card(state, moved),
+    got: card(state, record.in_return),
+  }
 }
