@@ -4,6 +4,8 @@ import json { Json }
 import server/http { Request, Response, SignedIn }
 import server/verbs { Verbs }
 import ./access
+import ./bonuses
+import ./days
 import ./paging { Paged, paged, Wanted }
 import ./state { CopyId, database, Rarity, State, StickerCopy, StickerSet }
 import ./views { Card, OfferView }
@@ -19,7 +21,16 @@ pub fn add_routes(edit router: http.Router<Text>) {
 data Slot { sticker: Text, name: Text, rarity: Rarity, serial: Int? }
 Slot is Json { writes_null = true }
 
-data PageView is Json { set: Text, title: Text, missing: Int, slots: List<Slot> }
+type BonusStatus = unearned | due | paid
+
+data PageView is Json {
+  set: Text,
+  title: Text,
+  bonus: Int,
+  bonus_status: BonusStatus,
+  missing: Int,
+  slots: List<Slot>,
+}
 
 fn page_view(state: State, collector: Str, set_id: Str, set: StickerSet) -> PageView {
   slots = set.stickers.map(sticker => Slot {
@@ -32,6 +43,11 @@ fn page_view(state: State, collector: Str, set_id: Str, set: StickerSet) -> Page
   PageView {
     set: set_id,
     title: set.title,
+    bonus: set.bonus,
+    bonus_status: match state.awards.get((collector, set_id)) {
+      none => :unearned
+      some(award) => if award.is_paid() { :paid } else { :due }
+    },
     missing: slots.count(slot => slot.serial is none),
     slots,
   }
@@ -76,6 +92,8 @@ fn paste_spare(caller: SignedIn<Text>, request: Request, sticker: Str, serial: I
     }
 
     state.copies.put(id, StickerCopy { ..held, place: :pasted })
+    bonuses.award_if_finished(edit state, held.owner, sticker, days.day_after(days.date_at(tx.now)))
+
     (set_id, set) = state.set_of(sticker)
     http.json_of(200, page_view(state, held.owner, set_id, set))
   })

@@ -14,6 +14,7 @@ import server/members
 import server/saved_state
 import ./accounts
 import ./album
+import ./bonuses
 import ./catalog
 import ./exchange
 import ./offers
@@ -28,6 +29,7 @@ fn add_routes(edit router: http.Router<Text>) {
   album.add_routes(edit router)
   offers.add_routes(edit router)
   travels.add_routes(edit router)
+  bonuses.add_routes(edit router)
   exchange.schedule(edit router)
   router.health("/healthz", () => true)
 }

@@ -33,10 +33,11 @@ fn set_up_customer(name: Str) -> Customer {
 test "each route keeps collectors apart" {
   set_time_limit(5m)
 
-  // Any collector may look at the sets, the offers and the swaps.
+  // Any collector may look at the sets, the offers, the swaps and the points.
   access_test.run(with_owls, set_up_customer, [
     :shared("GET /sets/*"),
     :shared("GET /offers"),
+    :shared("GET /leaderboard"),
     :shared("GET /copies/*"),
     :shared("GET /circles/*"),
   ])

@@ -8,7 +8,7 @@ pub State is saved_state.Stored {
 
   fn rules(before: State, after: State, edit tx: Tx) {
     // A new table won't compile until it's listed here. Give it a rule.
-    State { sets, collectors, copies, packets, swaps } = after
+    State { sets, collectors, copies, packets, swaps, awards } = after
 
     // A page that gained a sticker would no longer be finished.
     sets_are_fixed = sets.all_changes(before.sets, (_, was, now) => match (was, now) {
@@ -80,6 +80,33 @@ pub State is saved_state.Stored {
     history_is_fixed = swaps.all_old_rows(before.swaps, _ => false)
     kept_history = tx.keeps_rule("a swap's record never changes", history_is_fixed)
     proved require kept_history
+
+    pages_are_full = awards.all_changes(before.awards, (id, was, now) => {
+      was is not none or (now is some(award) and is_earned(after, id, award))
+    })
+
+    tx.guard_rule("a bonus is its set's, and is for a full page", pages_are_full)
+
+    paid_once = awards.all_changes(before.awards, (_, was, now) => match was {
+      none => true
+      some(award) => now == Award { ..award, due: none }
+    })
+
+    kept_paid_once = tx.keeps_rule("a bonus only changes by being paid", paid_once)
+    proved require kept_paid_once
+
+    points_add_up = awards.totals_match(
+      before.awards,
+      key: award => award.winner,
+      amount: award => if award.is_paid() { award.points } else { 0 },
+      totals: collectors,
+      totals_before: before.collectors,
+      total: collector => collector.points,
+    )
+
+    kept_points =
+      tx.keeps_rule("a collector's points are the sum of their paid bonuses", points_add_up)
+    proved require kept_points
   }
 }
 
@@ -91,4 +118,11 @@ fn is_repaid(before: State, after: State, id: SwapId, given: StickerCopy) -> Boo
     and before.copies.get(swap.in_return) is some(was)
     and was.owner != given.owner
     and after.copies.get(swap.in_return)?.owner == given.owner
+}
+
+fn is_earned(state: State, id: AwardId, award: Award) -> Bool {
+  set = state.sets.get(id.1) else return false
+  award.winner == id.0
+    and award.points == set.bonus
+    and set.stickers.all(sticker => state.pasted_copy(award.winner, sticker.id) is not none)
 }

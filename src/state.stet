@@ -46,7 +46,14 @@ pub SetIndexes is store.Indexes<Text, StickerSet> {
 
 // ## Collectors and their copies
 
-pub data Collector { name: Text, seed: Seed }
+// A collector's id is their member id.
+pub data Collector { name: Text, seed: Seed, points: Size = 0 }
+
+pub data CollectorIndexes { standing: store.Index<Int> }
+
+pub CollectorIndexes is store.Indexes<Text, Collector> {
+  fn add_keys(edit self, _id: Text, collector: Collector) { @standing.add(-collector.points) }
+}
 
 // The copies of each sticker are numbered from 1, in the order that they were found.
 pub data CopyId { sticker: Text, serial: Int }
@@ -112,14 +119,31 @@ pub SwapIndexes is store.Indexes<SwapId, Swap> {
   }
 }
 
+// ## Page bonuses
+
+// The bonus for a finished page. `due` is the midnight that begins `night`, or none once it's paid.
+pub data Award { winner: Text, points: Bonus, night: Date, due: Moment? }
+
+pub fn Award.is_paid(self) -> Bool { @due is none }
+
+// The winner and the set, so that a page can't be awarded twice.
+pub type AwardId = (Text, Text)
+
+pub data AwardIndexes { due: store.Due }
+
+pub AwardIndexes is store.Indexes<AwardId, Award> {
+  fn add_keys(edit self, _id: AwardId, award: Award) { @due.add(award.due) }
+}
+
 // ## The state
 
 pub type State {
   pub sets: store.Table<Text, StickerSet, store.InMemory, SetIndexes> = store.Table(),
-  pub collectors: store.Table<Text, Collector> = store.Table(),  // by member id
+  pub collectors: store.Table<Text, Collector, store.InMemory, CollectorIndexes> = store.Table(),
   pub copies: store.Table<CopyId, StickerCopy, store.InMemory, CopyIndexes> = store.Table(),
   pub packets: store.Table<(Text, Date), Packet> = store.Table(),  // by collector and day
   pub swaps: store.Table<SwapId, Swap, store.InMemory, SwapIndexes> = store.Table(),
+  pub awards: store.Table<AwardId, Award, store.InMemory, AwardIndexes> = store.Table(),
 }
 
 pub State is store.Tables

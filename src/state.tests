@@ -40,7 +40,12 @@ fn give(edit state: State, id: CopyId, to: Str, in_return: CopyId) {
   state.swaps.insert((id, Moment.epoch()), swap_record(held.owner, to, in_return))
 }
 
-// Ann has five owls, of which the first is pasted, and Bo has five wrens. Some are on offer.
+fn award(points: Bonus) -> Award {
+  Award { winner: "ann", points, night: march(2), due: Moment.epoch() }
+}
+
+// Ann has five owls, of which the first is pasted, and Bo has five wrens. Some are on offer, and
+// Ann has a bonus due.
 fn sample() -> State {
   var state = State {}
   state.sets.insert("birds", birds())
@@ -52,6 +57,7 @@ fn sample() -> State {
   put_on_offer(edit state, wren(2), "owl")
   put_on_offer(edit state, wren(3), "rook")
   state.swaps.insert((owl(5), Moment.epoch() - 24h), swap_record("bo", "ann", wren(5)))
+  state.awards.insert(("ann", "moths"), award(50))
   state
 }
 
@@ -150,4 +156,30 @@ test "one copy can't repay two" {
 test "a swap's record never changes" {
   expect broken_rule("", state => state.swaps.remove((owl(5), Moment.epoch() - 24h)))
     == "a swap's record never changes"
+}
+
+test "a bonus is its set's, and is for a full page" {
+  rule = "a bonus is its set's, and is for a full page"
+  expect broken_rule("ann", state => state.awards.insert(("ann", "birds"), award(100))) == rule
+
+  points = each(100, 101)
+  expect broken_rule("ann", state => {
+    open_packet(edit state, "ann", march(2), "wren")
+    change_copy(edit state, wren(6), held => held.place = :pasted)
+    state.awards.insert(("ann", "birds"), award(points))
+  }) == if points == 100 { "" } else { rule }
+}
+
+test "a bonus only changes by being paid" {
+  rule = "a bonus only changes by being paid"
+  expect broken_rule("", state => state.awards.remove(("ann", "moths"))) == rule
+  expect broken_rule("", state => state.awards.put(("ann", "moths"), award(60))) == rule
+}
+
+test "a collector's points are the sum of their paid bonuses" {
+  points = each(0, 50, 100)
+  expect broken_rule("", state => {
+    state.awards.put(("ann", "moths"), Award { ..award(50), due: none })
+    state.collectors.put("ann", Collector { ..state.collector("ann"), points })
+  }) == if points == 50 { "" } else { "a collector's points are the sum of their paid bonuses" }
 }

@@ -1,0 +1,49 @@
+// The points for a finished page, which are paid at midnight, and the leaderboard.
+import json { Json }
+import time { Date }
+import server/http { Request, SignedIn }
+import server/jobs
+import server/saved_state { Tx }
+import server/verbs { Verbs }
+import ./days
+import ./paging { Paged, paged, Wanted }
+import ./state { Award, AwardId, database, State }
+
+pub fn add_routes(edit router: http.Router<Text>) {
+  router.read("GET /leaderboard", list_leaders)
+  router.background(() => jobs.when_due(database, s => s.awards.times(it => it.due), pay))
+}
+
+// Call this after a sticker is pasted. If that has finished its page, the bonus is paid at the
+// midnight that begins `night`.
+pub fn award_if_finished(edit state: State, collector: Str, sticker: Str, night: Date) {
+  (set_id, set) = state.set_of(sticker)
+  if set.stickers.any(each => state.pasted_copy(collector, each.id) is none) { return }
+
+  award = Award { winner: collector, points: set.bonus, night, due: days.start_of(night) }
+  state.awards.insert((collector, set_id), award)
+}
+
+fn pay(edit state: State, edit _tx: Tx, id: AwardId) {
+  award = state.awards.get(id) else panic("a row that's due is there")
+  if award.is_paid() { panic("an award that's due isn't paid") }
+
+  var winner = state.collector(award.winner)
+  winner.points += award.points
+  state.collectors.put(award.winner, winner)
+  state.awards.put(id, Award { ..award, due: none })
+}
+
+data Leader is Json { rank: Int, name: Text, points: Int }
+
+// Collectors with the same points share a rank.
+fn list_leaders(_: SignedIn<Text>, request: Request, wanted: Wanted) -> Paged<Leader> {
+  database.read(request, state => {
+    leaders = state.collectors.all_by(it => it.standing)
+    paged(leaders.page(wanted.from, wanted.limit, (_, collector) => Leader {
+      rank: state.collectors.all_by(it => it.standing).before(-collector.points).count() + 1,
+      name: collector.name,
+      points: collector.points,
+    }))
+  })
+}
