@@ -17,6 +17,7 @@ import ./album
 import ./bonuses
 import ./catalog
 import ./exchange
+import ./morning
 import ./offers
 import ./packets
 import ./state { database, editor_role }
@@ -30,6 +31,7 @@ fn add_routes(edit router: http.Router<Text>) {
   offers.add_routes(edit router)
   travels.add_routes(edit router)
   bonuses.add_routes(edit router)
+  morning.add_routes(edit router)
   exchange.schedule(edit router)
   router.health("/healthz", () => true)
 }

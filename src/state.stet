@@ -108,11 +108,16 @@ pub data Swap { night: Date, circle: Text, position: Size, from: Text, to: Text,
 // The copy that moved, and when.
 pub type SwapId = (CopyId, Moment)
 
-pub data SwapIndexes { circle: store.Index<(Text, Int)>, in_return: store.Index<SwapId> }
+pub data SwapIndexes {
+  circle: store.Index<(Text, Int)>,
+  giver: store.Index<(Text, Date)>,
+  in_return: store.Index<SwapId>,
+}
 
 pub SwapIndexes is store.Indexes<SwapId, Swap> {
   fn add_keys(edit self, id: SwapId, swap: Swap) {
     @circle.add((swap.circle, swap.position))
+    @giver.add((swap.from, swap.night))
 
     // One copy can't be what was received in return for two.
     @in_return.add_unique((swap.in_return, id.1))
