@@ -2,6 +2,7 @@
 import server/http
 import server/jobs
 import server/saved_state { Tx }
+import ./bonuses
 import ./circles { Bid }
 import ./days
 import ./state { CopyId, database, State, StickerCopy, Swap }
@@ -33,14 +34,24 @@ fn bid_for(state: State, id: CopyId, held: StickerCopy) -> Bid {
 
 // Gives the owner of each copy the next one, and the owner of the last the first.
 fn swap_around(edit state: State, ids: [CopyId], circle: Str, now: Moment) {
+  night = days.date_at(now)
   before = ids.map(id => state.copies.get(id) else panic("a copy is never destroyed"))
   for position, id in ids {
-    previous = (position + ids.size - 1) % ids.size
-    (from, to) = (before[position].owner, before[previous].owner)
-    state.copies.put(id, StickerCopy { ..before[position], owner: to, place: :loose })
+    (given, receiver) = (before[position], before[(position + ids.size - 1) % ids.size])
+    (from, to) = (given.owner, receiver.owner)
+
+    // Nobody receives a sticker that they have, so its slot is empty.
+    is_pasted = receiver.place is :offered(offer) and offer.paste_on_arrival
+    state.copies.put(id, StickerCopy {
+      ..given,
+      owner: to,
+      place: if is_pasted { :pasted } else { :loose },
+    })
+
+    if is_pasted { bonuses.award_if_finished(edit state, to, id.sticker, night) }
 
     in_return = ids[(position + 1) % ids.size]
-    swap = Swap { night: days.date_at(now), circle, position, from, to, in_return }
+    swap = Swap { night, circle, position, from, to, in_return }
     state.swaps.insert((id, now), swap)
   }
 }

@@ -1,6 +1,8 @@
 import tasks
 import server/scenarios { checkpoint, day, kill, move_clock, start, stored_rows, wait }
-import ./scenes { deal, offer, pass_midnight, sign_up, spares, three_in_a_circle, with_server }
+import ./scenes {
+  deal, editor, offer, pass_midnight, set_json, sign_up, spares, three_in_a_circle, with_server,
+}
 
 with scenarios
 
@@ -102,5 +104,43 @@ test "a paste that races with the exchange either stops the circle or is refused
     } else {
       expect status == 403 and spares(ann) == "owl/2 owl/3 owl/4 owl/5 wren/1"
     }
+  })
+}
+
+test "a sticker that's pasted on arrival can finish a page by morning" {
+  with_server(() => {
+    (ann, bo, _) = three_in_a_circle()
+    _ = ann.put("/copies/owl/1/offer", `{"wishes":["wren"],"paste_on_arrival":true}`)
+    pass_midnight()
+    expect ann.get("/album/wren").int_at("slots.0.serial") == 1
+    expect ann.get("/morning").json_at("bonuses") == `[{"set":"wren","points":100}]`
+    expect bo.get("/album/rook").int_at("missing") == 1
+  })
+}
+
+test "two arrivals that finish one page earn one bonus" {
+  with_server(() => {
+    (ann, bo, cy, edna) = (sign_up("ann"), sign_up("bo"), sign_up("cy"), editor())
+    deal(ann, "owl")
+    _ = edna.post("/sets", set_json("fish", ["cod", "eel"]))
+    for (holder, fish) in [(bo, "cod"), (cy, "eel")] {
+      while not spares(holder).contains(fish) {
+        _ = holder.post("/packet", "")
+        pass_midnight()
+      }
+
+      spare =
+        spares(holder).words().first_where(each => each.starts_with(fish)) else panic("it's there")
+      _ = offer(holder, spare, ["owl"])
+    }
+
+    for serial in 1..=2 {
+      _ = ann.put("/copies/owl/{serial}/offer", `{"wishes":["cod","eel"],"paste_on_arrival":true}`)
+    }
+
+    pass_midnight()
+    morning = ann.get("/morning")
+    expect morning.int_at("swaps.size") == 2
+    expect morning.json_at("bonuses") == `[{"set":"fish","points":100}]`
   })
 }

@@ -40,7 +40,7 @@ fn list(_: SignedIn<Text>, request: Request, search: Search) -> Paged<Listing> {
   })
 }
 
-data NewOffer is Json { wishes: Wishes }
+data NewOffer is Json { wishes: Wishes, paste_on_arrival: Bool = false }
 
 // This replaces any offer of the same copy, and goes to the back of its sticker's queue.
 fn place(
@@ -56,7 +56,12 @@ fn place(
     check_wishes(state, held.owner, new.wishes)
     if held.place is :loose { check_room(state, held.owner) }
 
-    held.place = :offered(Offer { id: tx.new_id(), wishes: new.wishes })
+    held.place = :offered(Offer {
+      id: tx.new_id(),
+      wishes: new.wishes,
+      paste_on_arrival: new.paste_on_arrival,
+    })
+
     state.copies.put(id, held)
     http.json_of(200, listing(state, id, held))
   })

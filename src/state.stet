@@ -62,8 +62,11 @@ pub CopyId is Ordered
 // The stickers that would do in return for a spare, best first.
 pub type Wishes = List<Slug> where 1 <= it.size <= 20, "must have 1 to 20 stickers"
 
-// Later offers have greater ids.
-pub data Offer { id: Text, wishes: Wishes }
+pub data Offer {
+  id: Text,  // Later offers have greater ids.
+  wishes: Wishes,
+  paste_on_arrival: Bool = false,  // whether what's received goes straight into the album
+}
 
 // A copy that isn't pasted is a spare.
 pub type Place = loose | offered(Offer) | pasted

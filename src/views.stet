@@ -11,11 +11,14 @@ pub fn card(state: State, id: CopyId) -> Card {
   Card { sticker: id.sticker, serial: id.serial, name: sticker.name, rarity: sticker.rarity, set }
 }
 
-pub data OfferView is Json { wishes: List<Text> }
+pub data OfferView is Json { wishes: List<Text>, paste_on_arrival: Bool }
 
 pub fn offer(held: StickerCopy) -> OfferView? {
   :offered(terms) = held.place else return none
-  OfferView { wishes: terms.wishes.map(wish => Text(wish)) }
+  OfferView {
+    wishes: terms.wishes.map(wish => Text(wish)),
+    paste_on_arrival: terms.paste_on_arrival,
+  }
 }
 
 // On that night, `from` gave a copy to `to`, and got another from the next collector in the circle.
