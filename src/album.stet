@@ -92,7 +92,7 @@ fn paste_spare(caller: SignedIn<Text>, request: Request, sticker: Str, serial: I
     }
 
     state.copies.put(id, StickerCopy { ..held, place: :pasted })
-    bonuses.award_if_finished(edit state, held.owner, sticker, days.day_after(days.date_at(tx.now)))
+    bonuses.award_if_finished(edit state, held.owner, sticker, days.date_after(tx.now, 1))
 
     (set_id, set) = state.set_of(sticker)
     http.json_of(200, page_view(state, held.owner, set_id, set))

@@ -7,6 +7,9 @@ pub fn game_zone() -> Frozen<Zone> { settings.Given<Zone>.get() }
 
 pub fn date_at(moment: Moment) -> Date { game_zone().to_local(moment).date }
 
-pub fn day_after(date: Date) -> Date { date.plus_days(1) else panic("it isn't the year 9999") }
+// Returns the date that's so many days after this moment's.
+pub fn date_after(moment: Moment, days: Int) -> Date {
+  date_at(moment).plus_days(days) else panic("it isn't the year 9999")
+}
 
 pub fn start_of(date: Date) -> Moment { game_zone().start_of_day(date) }

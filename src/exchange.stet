@@ -1,4 +1,5 @@
 // The exchange at midnight. It's one change, so a crash leaves either every circle swapped or none.
+import time { Date }
 import server/http
 import server/jobs
 import server/saved_state { Tx }
@@ -13,6 +14,11 @@ pub fn schedule(edit router: http.Router<Text>) {
 }
 
 pub fn hold(edit state: State, edit tx: Tx) {
+  night = days.date_at(tx.now)
+
+  // This finds some only if the server was down on their last night.
+  lapse_offers(edit state, night)
+
   market = state.copies.all_by(it => it.market).to_list()
   bids = market.map(((id, held)) => bid_for(state, id, held))
   found = circles.find(bids)
@@ -20,8 +26,18 @@ pub fn hold(edit state: State, edit tx: Tx) {
     swap_around(edit state, circle.map(at => market[at].0), tx.new_id(), tx.now)
   }
 
+  lapse_offers(edit state, days.date_after(tx.now, 1))
   swaps = found.sum(circle => circle.size)
   tx.log_after_commit("exchange: {market.size} offers, {swaps} swapped, {found.size} circles")
+}
+
+// Withdraws the offers whose last night is before this one.
+fn lapse_offers(edit state: State, night: Date) {
+  for id in state.copies.all_by(it => it.last_night).before(night).keys() {
+    held = state.copies.get(id) else panic("a copy is never destroyed")
+    if held.place is not :offered(_) { panic("only an offered copy has a last night") }
+    state.copies.put(id, StickerCopy { ..held, place: :loose })
+  }
 }
 
 // A collector may have come by a sticker since they wished for it, and then the wish is passed

@@ -1,7 +1,8 @@
 import tasks
 import server/scenarios { checkpoint, day, kill, move_clock, start, stored_rows, wait }
 import ./scenes {
-  deal, editor, offer, pass_midnight, set_json, sign_up, spares, three_in_a_circle, with_server,
+  deal, editor, log_in, offer, pass_midnight, set_json, sign_up, spares, three_in_a_circle,
+  with_server,
 }
 
 with scenarios
@@ -142,5 +143,37 @@ test "two arrivals that finish one page earn one bonus" {
     morning = ann.get("/morning")
     expect morning.int_at("swaps.size") == 2
     expect morning.json_at("bonuses") == `[{"set":"fish","points":100}]`
+  })
+}
+
+test "an offer takes part on its last night, and then lapses" {
+  with_server(() => {
+    (ann, bo, _) = three_in_a_circle()
+    _ = ann.delete("/copies/owl/1/offer")
+    _ = offer(bo, "wren/1", ["owl"])
+    expect ann.get("/offers").text_at("items.0.offer.last_night") == "2027-03-31"
+
+    move_clock(day * 28)
+    pass_midnight()
+    _ = offer(ann, "owl/1", ["wren"])
+    expect ann.get("/offers").int_at("items.size") == 3
+
+    // Bo's offer is filled, and Cy's isn't.
+    pass_midnight()
+    expect spares(log_in("ann")) == "owl/2 owl/3 owl/4 owl/5 wren/1"
+    expect log_in("ann").get("/offers").int_at("items.size") == 0
+    expect spares(log_in("cy")) == "rook/1 rook/2 rook/3 rook/4 rook/5"
+  })
+}
+
+test "an offer whose last night passed while the server was down isn't traded" {
+  with_server(() => {
+    _ = three_in_a_circle()
+    kill()
+    move_clock(day * 31)
+    start([])
+    wait(5s)
+    expect stored_rows("swaps").is_empty()
+      and log_in("ann").get("/offers").int_at("items.size") == 0
   })
 }

@@ -4,6 +4,7 @@ import json { Json }
 import server/http { Request, Response, SignedIn }
 import server/verbs { Verbs }
 import ./access
+import ./days
 import ./paging { Paged, paged, PageSize }
 import ./state { CopyId, database, Offer, State, StickerCopy, Wishes }
 import ./views { Card, OfferView }
@@ -12,6 +13,9 @@ const max_offers_each = 30
 
 // A night's exchange is saved as one change, so this keeps it to a few seconds.
 pub const max_offers = 50_000
+
+// Offers lapse, so that those of collectors who have stopped playing don't fill the exchange.
+const nights_on_offer = 30
 
 pub fn add_routes(edit router: http.Router<Text>) {
   router.read("GET /offers", list)
@@ -59,6 +63,7 @@ fn place(
     held.place = :offered(Offer {
       id: tx.new_id(),
       wishes: new.wishes,
+      last_night: days.date_after(tx.now, nights_on_offer),
       paste_on_arrival: new.paste_on_arrival,
     })
 

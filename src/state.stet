@@ -65,6 +65,7 @@ pub type Wishes = List<Slug> where 1 <= it.size <= 20, "must have 1 to 20 sticke
 pub data Offer {
   id: Text,  // Later offers have greater ids.
   wishes: Wishes,
+  last_night: Date,                // the date of the last exchange that it takes part in
   paste_on_arrival: Bool = false,  // whether what's received goes straight into the album
 }
 
@@ -81,6 +82,7 @@ pub data CopyIndexes {
   slot: store.Index<(Text, Text)>,    // the pasted copies, by owner and sticker
   offered_by: store.Index<Text>,
   market: store.Index<(Text, Text)>,  // the offered copies, by sticker and offer id
+  last_night: store.Index<Date>,
 }
 
 pub CopyIndexes is store.Indexes<CopyId, StickerCopy> {
@@ -93,6 +95,7 @@ pub CopyIndexes is store.Indexes<CopyId, StickerCopy> {
         @spare_of.add(held.owner)
         @offered_by.add(held.owner)
         @market.add((id.sticker, offer.id))
+        @last_night.add(offer.last_night)
       }
       :pasted => @slot.add_unique((held.owner, id.sticker))
     }

@@ -27,7 +27,8 @@ fn change_copy(edit state: State, id: CopyId, change: fn(edit StickerCopy)) {
 }
 
 fn put_on_offer(edit state: State, id: CopyId, wish: Slug) {
-  change_copy(edit state, id, held => held.place = :offered(Offer { id: "1", wishes: [wish] }))
+  change_copy(edit state, id, held => held.place =
+    :offered(Offer { id: "1", wishes: [wish], last_night: march(31) }))
 }
 
 fn swap_record(from: Str, to: Str, in_return: CopyId) -> Swap {

@@ -11,12 +11,13 @@ pub fn card(state: State, id: CopyId) -> Card {
   Card { sticker: id.sticker, serial: id.serial, name: sticker.name, rarity: sticker.rarity, set }
 }
 
-pub data OfferView is Json { wishes: List<Text>, paste_on_arrival: Bool }
+pub data OfferView is Json { wishes: List<Text>, last_night: Date, paste_on_arrival: Bool }
 
 pub fn offer(held: StickerCopy) -> OfferView? {
   :offered(terms) = held.place else return none
   OfferView {
     wishes: terms.wishes.map(wish => Text(wish)),
+    last_night: terms.last_night,
     paste_on_arrival: terms.paste_on_arrival,
   }
 }
