@@ -46,7 +46,13 @@ fn main() {
   system.private_file_modes()  // so that this machine's other users can't read what it saves
   host = settings.host("HOST") else "127.0.0.1"
   port = settings.port("PORT") else 8080
-  http_config = http.Config { max_body: 65_536, staff_role: editor_role }
+  http_config = http.Config {
+    max_body: 65_536,
+    staff_role: editor_role,
+
+    // A full exchange takes a few seconds. If it were stopped for that, it would never be held.
+    max_background_slice: 60s,
+  }
 
   // Check the settings first, since opening the data may upgrade it, and that can't be undone.
   http_config.validate(host)
