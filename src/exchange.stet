@@ -6,7 +6,7 @@ import server/saved_state { Tx }
 import ./bonuses
 import ./circles { Bid }
 import ./days
-import ./state { CopyId, database, State, StickerCopy, Swap }
+import ./state { CopyId, database, State, StickerCopy, Swap, SwapId }
 
 // If the server is down at midnight, the exchange is held when it next starts.
 pub fn schedule(edit router: http.Router<Text>) {
@@ -14,6 +14,8 @@ pub fn schedule(edit router: http.Router<Text>) {
 }
 
 pub fn hold(edit state: State, edit tx: Tx) {
+  claim has_same_copies(old state, state)
+
   night = days.date_at(tx.now)
 
   // This finds some only if the server was down on their last night.
@@ -23,6 +25,8 @@ pub fn hold(edit state: State, edit tx: Tx) {
   bids = market.map(((id, held)) => bid_for(state, id, held))
   found = circles.find(bids)
   for circle in found {
+    invariant has_same_copies(old state, state) and only_adds_swaps(old state, state)
+
     swap_around(edit state, circle.map(at => market[at].0), tx.new_id(), tx.now)
   }
 
@@ -31,12 +35,34 @@ pub fn hold(edit state: State, edit tx: Tx) {
   tx.log_after_commit("exchange: {market.size} offers, {swaps} swapped, {found.size} circles")
 }
 
+// The same numbered copies exist, so each sticker has as many as it had.
+spec fn has_same_copies(before: State, after: State) -> Bool {
+  every id: CopyId {
+    (after.copies.row(id) is none) == (before.copies.row(id) is none)
+  }
+}
+
+spec fn only_adds_swaps(before: State, after: State) -> Bool {
+  every id: SwapId {
+    if before.swaps.row(id) is not none { identical(after.swaps.row(id), before.swaps.row(id)) }
+  }
+}
+
+fn on_offer(state: State, id: CopyId) -> StickerCopy {
+  held = state.copies.get(id) else panic("a copy is never destroyed")
+  if held.place is not :offered(_) {
+    panic("the exchange only takes offered copies, and each once")
+  }
+
+  held
+}
+
 // Withdraws the offers whose last night is before this one.
 fn lapse_offers(edit state: State, night: Date) {
+  claim has_same_copies(old state, state)
+
   for id in state.copies.all_by(it => it.last_night).before(night).keys() {
-    held = state.copies.get(id) else panic("a copy is never destroyed")
-    if held.place is not :offered(_) { panic("only an offered copy has a last night") }
-    state.copies.put(id, StickerCopy { ..held, place: :loose })
+    state.copies.put(id, StickerCopy { ..on_offer(state, id), place: :loose })
   }
 }
 
@@ -50,10 +76,12 @@ fn bid_for(state: State, id: CopyId, held: StickerCopy) -> Bid {
 
 // Gives the owner of each copy the next one, and the owner of the last the first.
 fn swap_around(edit state: State, ids: [CopyId], circle: Str, now: Moment) {
+  claim has_same_copies(old state, state) and only_adds_swaps(old state, state)
+
   night = days.date_at(now)
-  before = ids.map(id => state.copies.get(id) else panic("a copy is never destroyed"))
+  before = ids.map(id => on_offer(state, id))
   for position, id in ids {
-    (given, receiver) = (before[position], before[(position + ids.size - 1) % ids.size])
+    (given, receiver) = (on_offer(state, id), before[(position + ids.size - 1) % ids.size])
     (from, to) = (given.owner, receiver.owner)
 
     // Nobody receives a sticker that they have, so its slot is empty.

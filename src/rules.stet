@@ -37,8 +37,7 @@ pub State is saved_state.Stored {
     kept_opened_once = tx.keeps_rule("a packet is opened once, by its collector", opened_once)
     proved require kept_opened_once
 
-    // A copy's key has its sticker, so this fixes the number of copies of each. The exchange is
-    // made for nobody, so it can't add any.
+    // A copy's key has its sticker, so this fixes the number of copies of each.
     none_lost_or_forged = copies.all_changes(before.copies, (id, was, now) => match (was, now) {
       (_, none) => false
       (some(_), some(_)) => true
