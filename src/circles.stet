@@ -43,15 +43,12 @@ pub fn find(bids: [Bid]) -> List<Circle> {
   var search = Search { status: List.filled(bids.size, Status.waiting), queues: queues_of(bids) }
   var circles = List<Circle>()
   for start in 0..bids.size {
-    invariant search.status.size == bids.size and are_queues(bids, search.queues)
-    invariant every circle in circles { is_circle(bids, circle) }
     invariant is_tracked(search.status, [], circles)
 
     if search.status[start] is :gone { continue }
     search.status[start] = :on_path
     var path: List<Size> = [start]
     while path.last() is some(last) {
-      invariant search.status.size == bids.size and are_queues(bids, search.queues)
       invariant every circle in circles { is_circle(bids, circle) }
       invariant is_path(bids, path) and is_tracked(search.status, path, circles)
 
@@ -65,13 +62,8 @@ pub fn find(bids: [Bid]) -> List<Circle> {
           path.push(next)
         }
         some(next) => {
-          spec whole = path
           circle =
             path.split_off(path.find_last_where(bid => bid == next) else panic("it's on the path"))
-          prove whole == path + circle
-          prove every bid in 0..bids.size {
-            whole.count_of(bid) == path.count_of(bid) + circle.count_of(bid)
-          }
 
           prove every bid in 0..bids.size { circle.has(bid) == (circle.count_of(bid) > 0) }
           search.trade(bids, circle)
