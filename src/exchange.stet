@@ -32,7 +32,7 @@ pub fn hold(edit state: State, edit tx: Tx) {
 
   lapse_offers(edit state, days.date_after(tx.now, 1))
   swaps = found.sum(circle => circle.size)
-  tx.log_after_commit("exchange: {market.size} offers, {swaps} swapped, {found.size} circles")
+  tx.log_after_commit("exchange: offers={market.size} swapped={swaps} circles={found.size}")
 }
 
 // The same numbered copies exist, so each sticker has as many as it had.

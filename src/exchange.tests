@@ -22,6 +22,19 @@ test "at midnight, and no sooner, the stickers go around the circle" {
   })
 }
 
+test "a better wish is filled first, and so is an older offer" {
+  with_server(() => {
+    (ann, bo, cy) = three_in_a_circle()
+    _ = offer(bo, "wren/1", ["owl"])
+    _ = offer(cy, "rook/4", ["owl"])
+    _ = offer(cy, "rook/1", ["owl"])
+    is_rook_best = each(false, true)
+    _ = offer(ann, "owl/1", if is_rook_best { ["rook", "wren"] } else { ["wren", "rook"] })
+    pass_midnight()
+    expect spares(ann) == "owl/2 owl/3 owl/4 owl/5 {if is_rook_best { "rook/4" } else { "wren/1" }}"
+  })
+}
+
 test "pasting a copy breaks its circle, and the other offers wait for another night" {
   with_server(() => {
     (ann, bo, _) = three_in_a_circle()

@@ -6,24 +6,28 @@ import ./scenes { editor, log_in, offer, set_json, sign_up, with_server }
 
 with scenarios
 
-// Every packet has five owls, and nobody has a dodo.
+// Every packet has five owls, and nobody has a dodo or a moa.
 fn with_owls(scene: fn()) {
   with_server(() => {
     _ = editor().post("/sets", set_json("birds", ["owl"]))
-    _ = editor().post("/sets", set_json("gone", ["dodo"]))
+    _ = editor().post("/sets", set_json("gone", ["dodo", "moa"]))
     _ = editor().patch("/sets/gone", `{"in_print":false}`)
     scene()
   })
 }
 
-// Creates one collector, and takes them through the game.
+// Creates two collectors, and takes one of them through the game.
 fn set_up_customer(name: Str) -> Customer {
   (collector, spare, edna) = (sign_up(name), log_in(name), editor())
   first = collector.post("/packet", "").int_at("stickers.0.serial")
   _ = collector.post("/copies/owl/{first}/paste", "")
-  _ = offer(collector, "owl/{first + 1}", ["dodo"])
+  _ = offer(collector, "owl/{first + 1}", ["dodo", "moa"])
+
+  // The friend has pasted nothing yet, so the search can.
+  friend = sign_up("{name}-friend")
+  _ = friend.post("/packet", "")
   Customer {
-    people: [collector],
+    people: [collector, friend],
     staff: [edna],
     staff_only: ["POST PATCH /sets/*"],
     leavers: [(spare, spare.new_request("POST", "/logout", ""))],
