@@ -22,3 +22,25 @@ SPEC.md is a short brief, so these were decided here. The owner may want them ot
 5. Everyone gets one packet a day, and asking again doesn't change what's in it.
 6. I get my best wish that's still available, and never a sticker that I already have.
 7. A page's bonus is paid once, and only for a page that's full.
+
+## Other rules that a user would notice
+
+- A set is one album page. It has 1 to 50 stickers, and there can be 500 sets. An id is 1 to 32
+  lower-case letters, digits or hyphens, and no two stickers share one, even in different sets.
+- A set that's out of print can still be pasted, traded and finished.
+- Each of a packet's stickers is drawn by itself from all that are in print, with weights of 20 for a
+  common, 8 for an uncommon, 3 for a rare and 1 for a legendary. So a packet may have doubles.
+- A packet's seed is the date and a secret that's made when its collector joins.
+- A day's packet can't be opened on a later day. If no set is in print, asking doesn't use it up.
+- Any copy that isn't pasted is a spare, even a collector's only one.
+- An offer has 1 to 20 different wishes. A collector can have 30 offers, and the exchange 50,000.
+- A wish is passed over on any night when its collector has that sticker, or has just won it with
+  another offer.
+- An offer that isn't filled stays for 30 nights. Replacing it starts those again, and sends it to
+  the back of its sticker's queue. Pasting the copy withdraws it.
+- A copy moves at most once a night, and arrives without its old offer.
+- If the server is down at midnight, it holds one exchange when it starts, however many it missed.
+- A page that's finished by day is paid at the next midnight, and one that the exchange finishes is
+  paid that night. Collectors with equal points share a rank.
+- Any collector can see every offer, every copy's owner and travels, and everyone's points.
+- An editor can collect too.
