@@ -1,0 +1,87 @@
+// What the scripts that run the built server share. Each runs in an empty folder, with the
+// program's path in PROGRAM, a free port in PORT, and that port's address in URL.
+import exec
+import json { Json }
+import settings
+import time
+import web
+import ../src/state { Slug, Sticker }
+
+pub const set_count = 500
+pub const bonus = 1_000_000
+
+// Ids are as long as they can be. A set's stickers are numbered from 50 times its own number.
+pub fn set_id(number: Int) -> Slug { "set-{number.zero_pad(28)}" }
+pub fn sticker_id(number: Int) -> Slug { "sticker-{number.zero_pad(24)}" }
+
+// Starts the server in a zone where midnight falls at this moment.
+pub fn start(midnight: Moment) -> exec.Child {
+  at = time.time_of_day(midnight)
+  options = exec.Start {
+    output: :pipe,
+    error: :inherit,
+    overrides: exec.any_environment(),
+    settings: [
+      exec.any_env("TZ", "GAME{at.hour}:{at.minute.zero_pad(2)}:{at.second.zero_pad(2)}"),
+      exec.EnvVar { name: "EDITOR_NAME", value: "edna" },
+      exec.EnvVar { name: "EDITOR_PASSWORD", value: "a long password" },
+    ],
+  }
+
+  program = settings.program("PROGRAM") else panic("PROGRAM isn't set")
+  :started(server) = exec.start(program, options) else panic("the server didn't start")
+  if Exec.stream(server, :output)?.next() is none { panic("the server didn't start") }
+  server
+}
+
+pub fn stop(server: exec.Child) {
+  if exec.stop(server, :term, 60s) is not :exited(0) { panic("the server didn't stop cleanly") }
+}
+
+// Sends a request, and panics unless it gets this status.
+pub fn call(api: web.Client, method: Str, path: Url, body: Str, status: u16) -> json.Doc {
+  began = Clock.monotonic()
+  request = web.Request {
+    method,
+    body: if body == "" { :empty } else { :bytes("application/json", body) },
+  }
+
+  :response(reply) = api.send(path, request) else panic("no reply to {Str(path)}")
+  if reply.status != status { panic("{Str(path)} got {reply.status} {reply.lossy_text()}") }
+  if path != "/sets" {
+    Console.print("{method} {Str(path)}: {Clock.monotonic() - began}")
+  }
+
+  reply.json()
+}
+
+data NewSet is Json { id: Text, title: Text, bonus: Int, stickers: List<Sticker> }
+
+pub fn set_json(number: Int, size: Int) -> Text {
+  name = "n".repeat(120)
+  stickers =
+    List.filled_by(size, i => Sticker { id: sticker_id(number * 50 + i), name, rarity: :rare })
+  json.encode(NewSet { id: set_id(number), title: name, bonus, stickers })
+}
+
+// Publishes as many sets as there can be, each of this size, and returns the editor's client.
+pub fn publish_sets(size: Int) -> web.Client {
+  url = settings.url("URL") else panic("URL isn't set")
+  var api = web.Client { site: web.site(url), timeout: 60s }
+  login = call(api, "POST", "/login", `{"name":"edna","password":"a long password"}`, 200)
+  api.auth = web.bearer_from_secret(login.at("token").text(), url)
+  for number in 0..set_count { _ = call(api, "POST", "/sets", set_json(number, size), 201) }
+  api
+}
+
+data Offers is Json { items: List<json.RawJson> }
+
+// Waits until every offer has been filled.
+pub fn await_exchange(api: web.Client, midnight: Moment) {
+  while not api.get_json<Offers>("/offers?limit=1").items.is_empty() {
+    if Clock.now() > midnight + 120s { panic("the exchange didn't finish") }
+    _ = Timer.sleep(100ms)
+  }
+
+  Console.print("the exchange was over {Clock.now() - midnight} after midnight")
+}
