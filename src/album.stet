@@ -87,12 +87,13 @@ fn paste_spare(caller: SignedIn<Text>, request: Request, sticker: Str, serial: I
   database.write(request, caller, (state, tx) => {
     id = CopyId { sticker, serial }
     held = access.own_spare(state, tx, id)
-    if state.pasted_copy(held.owner, sticker) is not none {
+    if state.has_pasted(held.owner, sticker) {
       fail error.conflict("Your album has that sticker.", code: "slot_filled")
     }
 
+    earlier = copy state
     state.copies.put(id, StickerCopy { ..held, place: :pasted })
-    bonuses.award_if_finished(edit state, held.owner, sticker, days.date_after(tx.now, 1))
+    bonuses.award_if_finished(edit state, earlier, held.owner, sticker, days.date_after(tx.now, 1))
 
     (set_id, set) = state.set_of(sticker)
     http.json_of(200, page_view(state, held.owner, set_id, set))

@@ -16,9 +16,22 @@ pub fn add_routes(edit router: http.Router<Text>) {
 
 // Call this after a sticker is pasted. If that has finished its page, the bonus is paid at the
 // midnight that begins `night`.
-pub fn award_if_finished(edit state: State, collector: Str, sticker: Str, night: Date) {
+//
+// `earlier` is the state as this change found it. That's searched first, since a table that has had
+// a whole night's edits takes ten times as long.
+pub fn award_if_finished(
+  edit state: State,
+  earlier: State,
+  collector: Str,
+  sticker: Str,
+  night: Date,
+) {
   (set_id, set) = state.set_of(sticker)
-  if set.stickers.any(each => state.pasted_copy(collector, each.id) is none) { return }
+  is_finished = set.stickers.all(each => {
+    earlier.has_pasted(collector, each.id) or state.has_pasted(collector, each.id)
+  })
+
+  if not is_finished { return }
 
   award = Award { winner: collector, points: set.bonus, night, due: days.start_of(night) }
   state.awards.insert((collector, set_id), award)

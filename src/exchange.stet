@@ -16,7 +16,7 @@ pub fn schedule(edit router: http.Router<Text>) {
 pub fn hold(edit state: State, edit tx: Tx) {
   claim has_same_copies(old state, state)
 
-  night = days.date_at(tx.now)
+  (evening, night) = (copy state, days.date_at(tx.now))
 
   // This finds some only if the server was down on their last night.
   lapse_offers(edit state, night)
@@ -27,7 +27,7 @@ pub fn hold(edit state: State, edit tx: Tx) {
   for circle in found {
     invariant has_same_copies(old state, state) and only_adds_swaps(old state, state)
 
-    swap_around(edit state, circle.map(at => market[at].0), tx.new_id(), tx.now)
+    swap_around(edit state, evening, circle.map(at => market[at].0), tx.new_id(), tx.now)
   }
 
   lapse_offers(edit state, days.date_after(tx.now, 1))
@@ -75,7 +75,7 @@ fn bid_for(state: State, id: CopyId, held: StickerCopy) -> Bid {
 }
 
 // Gives the owner of each copy the next one, and the owner of the last the first.
-fn swap_around(edit state: State, ids: [CopyId], circle: Str, now: Moment) {
+fn swap_around(edit state: State, evening: State, ids: [CopyId], circle: Str, now: Moment) {
   claim has_same_copies(old state, state) and only_adds_swaps(old state, state)
 
   night = days.date_at(now)
@@ -92,7 +92,9 @@ fn swap_around(edit state: State, ids: [CopyId], circle: Str, now: Moment) {
       place: if is_pasted { :pasted } else { :loose },
     })
 
-    if is_pasted { bonuses.award_if_finished(edit state, to, id.sticker, night) }
+    if is_pasted {
+      bonuses.award_if_finished(edit state, evening, to, id.sticker, night)
+    }
 
     in_return = ids[(position + 1) % ids.size]
     swap = Swap { night, circle, position, from, to, in_return }

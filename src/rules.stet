@@ -81,7 +81,7 @@ pub State is saved_state.Stored {
     proved require kept_history
 
     pages_are_full = awards.all_changes(before.awards, (id, was, now) => {
-      was is not none or (now is some(award) and is_earned(after, id, award))
+      was is not none or (now is some(award) and is_earned(before, after, id, award))
     })
 
     tx.guard_rule("a bonus is its set's, and is for a full page", pages_are_full)
@@ -119,9 +119,14 @@ fn is_repaid(before: State, after: State, id: SwapId, given: StickerCopy) -> Boo
     and after.copies.get(swap.in_return)?.owner == given.owner
 }
 
-fn is_earned(state: State, id: AwardId, award: Award) -> Bool {
-  set = state.sets.get(id.1) else return false
-  award.winner == id.0
-    and award.points == set.bonus
-    and set.stickers.all(sticker => state.pasted_copy(award.winner, sticker.id) is not none)
+fn is_earned(before: State, after: State, id: AwardId, award: Award) -> Bool {
+  set = after.sets.get(id.1) else return false
+  award.winner == id.0 and award.points == set.bonus and is_full(before, after, award.winner, set)
+}
+
+// A pasted copy stays, and `before` is much quicker to search after a large change.
+fn is_full(before: State, after: State, collector: Str, set: StickerSet) -> Bool {
+  set.stickers.all(sticker => {
+    before.has_pasted(collector, sticker.id) or after.has_pasted(collector, sticker.id)
+  })
 }

@@ -184,6 +184,10 @@ pub fn State.pasted_copy(self, collector: Str, sticker: Str) -> CopyId? {
   @copies.find(it => it.slot, (collector, sticker))?.0
 }
 
+pub fn State.has_pasted(self, collector: Str, sticker: Str) -> Bool {
+  @copies.count_by(it => it.slot, (collector, sticker)) > 0
+}
+
 // Returns whether the collector has a copy of the sticker, pasted or spare.
 pub fn State.has_sticker(self, collector: Str, sticker: Str) -> Bool {
   @copies.count_by(it => it.holder, (collector, sticker)) > 0
