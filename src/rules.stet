@@ -9,6 +9,7 @@ pub State is saved_state.Stored {
   fn rules(before: State, after: State, edit tx: Tx) {
     // A new table won't compile until it's listed here. Give it a rule.
     State { sets, collectors, copies, packets, swaps, awards } = after
+    today = days.date_at(tx.now)
 
     // A page that gained a sticker would no longer be finished.
     sets_are_fixed = sets.all_changes(before.sets, (_, was, now) => match (was, now) {
@@ -76,6 +77,23 @@ pub State is saved_state.Stored {
       swaps_are_fair,
     )
 
+    offers_are_followed = copies.all_changes(before.copies, (_, was, now) => match (was, now) {
+      (some(held), some(changed)) => held.owner == tx.user_id or follows_offer(held, changed, today)
+      else => true
+    })
+
+    tx.guard_rule("a job only swaps an offered copy, or lets its offer lapse", offers_are_followed)
+
+    arrives_as_asked = swaps.all_changes(before.swaps, ((given, _), was, now) => match (was, now) {
+      (none, some(swap)) => has_arrived_as_asked(before, after, given, swap.in_return)
+      else => true
+    })
+
+    tx.guard_rule(
+      "what an offer wins is pasted if it asked, and is otherwise loose",
+      arrives_as_asked,
+    )
+
     history_is_fixed = swaps.all_old_rows(before.swaps, _ => false)
     kept_history = tx.keeps_rule("a swap's record never changes", history_is_fixed)
     proved require kept_history
@@ -117,6 +135,19 @@ fn is_repaid(before: State, after: State, id: SwapId, given: StickerCopy) -> Boo
     and before.copies.get(swap.in_return) is some(was)
     and was.owner != given.owner
     and after.copies.get(swap.in_return)?.owner == given.owner
+}
+
+// An offer can be filled up to its last night, and from that night on it can lapse.
+fn follows_offer(was: StickerCopy, now: StickerCopy, night: Date) -> Bool {
+  :offered(offer) = was.place else return false
+  if now.owner != was.owner { return night <= offer.last_night }
+  now.place is :loose and offer.last_night <= night
+}
+
+fn has_arrived_as_asked(before: State, after: State, given: CopyId, received: CopyId) -> Bool {
+  some(:offered(offer)) = before.copies.get(given)?.place else return false
+  arrived = after.copies.get(received) else return false
+  if offer.paste_on_arrival { arrived.place is :pasted } else { arrived.place is :loose }
 }
 
 fn is_earned(before: State, after: State, id: AwardId, award: Award) -> Bool {

@@ -5,6 +5,7 @@ part rules
 import time { Date }
 import server/saved_state { Tx }
 import server/store
+import ./days
 import ./draw { Seed }
 
 // The lowest role that may define sets.

@@ -1,5 +1,9 @@
 // These tests break each rule in rules.stet on purpose. The routes never do, so nothing else would
 // notice if a rule were weakened or removed.
+import settings
+import zone { Zone }
+
+with settings.Given = settings.give(Zone.new_utc())
 
 fn birds() -> StickerSet {
   stickers = ["owl", "wren"].map(id => Sticker { id, name: id, rarity: :common })
@@ -7,6 +11,9 @@ fn birds() -> StickerSet {
 }
 
 fn march(day: Int) -> Date { Date.of(2027, 3, day) else panic("March has that day") }
+
+// When each of these changes is made.
+fn midnight() -> Moment { march(2).start_of_day() }
 
 fn owl(serial: Int) -> CopyId { CopyId { sticker: "owl", serial } }
 fn wren(serial: Int) -> CopyId { CopyId { sticker: "wren", serial } }
@@ -26,9 +33,13 @@ fn change_copy(edit state: State, id: CopyId, change: fn(edit StickerCopy)) {
   expect state.copies.update(id, held => change(edit held))
 }
 
-fn put_on_offer(edit state: State, id: CopyId, wish: Slug) {
-  change_copy(edit state, id, held => held.place =
-    :offered(Offer { id: "1", wishes: [wish], last_night: march(31) }))
+fn set_place(edit state: State, id: CopyId, place: Place) {
+  change_copy(edit state, id, held => held.place = place)
+}
+
+fn put_on_offer(edit state: State, id: CopyId, wish: Slug, last: Int = 31, pastes: Bool = false) {
+  offer = Offer { id: "1", wishes: [wish], last_night: march(last), paste_on_arrival: pastes }
+  set_place(edit state, id, :offered(offer))
 }
 
 fn swap_record(from: Str, to: Str, in_return: CopyId) -> Swap {
@@ -38,11 +49,11 @@ fn swap_record(from: Str, to: Str, in_return: CopyId) -> Swap {
 fn give(edit state: State, id: CopyId, to: Str, in_return: CopyId) {
   held = state.copies.get(id) else panic("the sample has it")
   state.copies.put(id, StickerCopy { ..held, owner: to, place: :loose })
-  state.swaps.insert((id, Moment.epoch()), swap_record(held.owner, to, in_return))
+  state.swaps.insert((id, midnight()), swap_record(held.owner, to, in_return))
 }
 
 fn award(points: Bonus) -> Award {
-  Award { winner: "ann", points, night: march(2), due: Moment.epoch() }
+  Award { winner: "ann", points, night: march(2), due: midnight() }
 }
 
 // Ann has five owls, of which the first is pasted, and Bo has five wrens. Some are on offer, and
@@ -57,7 +68,9 @@ fn sample() -> State {
   put_on_offer(edit state, owl(2), "wren")
   put_on_offer(edit state, wren(2), "owl")
   put_on_offer(edit state, wren(3), "rook")
-  state.swaps.insert((owl(5), Moment.epoch() - 24h), swap_record("bo", "ann", wren(5)))
+  put_on_offer(edit state, wren(4), "owl", last: 2, pastes: true)
+  put_on_offer(edit state, wren(5), "owl", last: 1)
+  state.swaps.insert((owl(5), midnight() - 24h), swap_record("bo", "ann", wren(5)))
   state.awards.insert(("ann", "moths"), award(50))
   state
 }
@@ -66,7 +79,7 @@ fn sample() -> State {
 fn broken_rule(user_id: Str, make_edit: fn(edit State)) -> Text {
   before = sample()
   role = if user_id == "edna" { editor_role } else { 0 }
-  var after = copy before, tx = saved_state.fake_tx(user_id, Moment.epoch(), role)
+  var after = copy before, tx = saved_state.fake_tx(user_id, midnight(), role)
   make_edit(edit after)
   saved_state.run_rules(before, after, edit tx)
   if tx.broken_rule is some(rule) { "{rule.text()}" } else { "" }
@@ -149,13 +162,38 @@ test "nobody gives up a copy without receiving one that they asked for" {
     == rule
 }
 
+test "a job only swaps an offered copy, or lets its offer lapse" {
+  rule = "a job only swaps an offered copy, or lets its offer lapse"
+  expect broken_rule("", state => put_on_offer(edit state, wren(4), "rook", last: 2)) == rule
+  expect broken_rule("", state => set_place(edit state, wren(each(2, 4)), :pasted)) == rule
+
+  // The last night is still to come, is tonight, and was yesterday.
+  expect broken_rule("", state => set_place(edit state, wren(2), :loose)) == rule
+  expect broken_rule("", state => set_place(edit state, wren(4), :loose)) == ""
+  expect broken_rule("", state => set_place(edit state, wren(5), :loose)) == ""
+  expect broken_rule("", state => trade(edit state, owl(2), wren(5))) == rule
+}
+
+test "what an offer wins is pasted if it asked, and is otherwise loose" {
+  rule = "what an offer wins is pasted if it asked, and is otherwise loose"
+  (has_asked, is_pasted) = (each(false, true), each(false, true))
+  expect broken_rule("", state => {
+    trade(edit state, owl(2), wren(if has_asked { 4 } else { 2 }))
+    if is_pasted { set_place(edit state, owl(2), :pasted) }
+  }) == if is_pasted == has_asked { "" } else { rule }
+
+  expect broken_rule("", state => {
+    trade(edit state, owl(2), wren(2))
+    put_on_offer(edit state, owl(2), "wren")
+  }) == rule
+}
+
 test "one copy can't repay two" {
-  expect sample().swaps
-    .has_conflict((owl(4), Moment.epoch() - 24h), swap_record("bo", "ann", wren(5)))
+  expect sample().swaps.has_conflict((owl(4), midnight() - 24h), swap_record("bo", "ann", wren(5)))
 }
 
 test "a swap's record never changes" {
-  expect broken_rule("", state => state.swaps.remove((owl(5), Moment.epoch() - 24h)))
+  expect broken_rule("", state => state.swaps.remove((owl(5), midnight() - 24h)))
     == "a swap's record never changes"
 }
 

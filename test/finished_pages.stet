@@ -2,9 +2,11 @@
 // while it's paying the bonuses. PAGE_SIZE is the number of stickers on a page.
 import exec
 import json { Json }
+import settings
 import tasks
 import time
 import web
+import zone { Zone }
 import server/rules
 import server/saved_state { Tx }
 import ./driver { call, set_count, start, sticker_id, stop }
@@ -55,7 +57,7 @@ SlowClock is Clock {
 fn open_packets(slot: Int) {
   store = database.open()
   operator = store.operator()
-  with saved_state.Store = take store {
+  with saved_state.Store = take store, settings.Given = settings.give(Zone.new_utc()) {
     _ = tasks.map_index(collectors, 200, number => {
       database.change(rules.no_caller(), (state, tx) => {
         tx.skip_proof()  // This is sample data. The rules still check it.

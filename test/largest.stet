@@ -2,8 +2,10 @@
 // of 20 wishes are all swapped. It prints how long each step takes.
 import exec
 import json { Json }
+import settings
 import tasks
 import time
+import zone { Zone }
 import server/rules
 import server/saved_state
 import ./driver { call, set_count, set_json, start, sticker_id, stop }
@@ -23,7 +25,7 @@ fn unoffered() -> List<Slug> { List.filled_by(19, i => sticker_id(set_count * 50
 fn fill_the_exchange() {
   store = database.open()
   operator = store.operator()
-  with saved_state.Store = take store {
+  with saved_state.Store = take store, settings.Given = settings.give(Zone.new_utc()) {
     _ = tasks.map_index(collectors, 200, number => {
       database.change(rules.no_caller(), (state, tx) => {
         (owner, today) = (number.zero_pad(32), time.date(tx.now))
