@@ -38,6 +38,9 @@ pub State is saved_state.Stored {
     kept_opened_once = tx.keeps_rule("a packet is opened once, by its collector", opened_once)
     proved require kept_opened_once
 
+    opened_on_its_day = packets.all_changes(before.packets, ((_, date), _, _) => date == today)
+    tx.guard_rule("a packet is opened on its own day", opened_on_its_day)
+
     // A copy's key has its sticker, so this fixes the number of copies of each.
     none_lost_or_forged = copies.all_changes(before.copies, (id, was, now) => match (was, now) {
       (_, none) => false
@@ -84,6 +87,14 @@ pub State is saved_state.Stored {
 
     tx.guard_rule("a job only swaps an offered copy, or lets its offer lapse", offers_are_followed)
 
+    records_are_true = swaps.all_changes(before.swaps, (id, was, now) => match (was, now) {
+      (none, some(swap)) =>
+        id.1 == tx.now and swap.night == today and has_moved(before, after, id.0, swap)
+      else => true
+    })
+
+    tx.guard_rule("a new swap's record is of a move that's being made", records_are_true)
+
     arrives_as_asked = swaps.all_changes(before.swaps, ((given, _), was, now) => match (was, now) {
       (none, some(swap)) => has_arrived_as_asked(before, after, given, swap.in_return)
       else => true
@@ -93,6 +104,23 @@ pub State is saved_state.Stored {
       "what an offer wins is pasted if it asked, and is otherwise loose",
       arrives_as_asked,
     )
+
+    circles_are_in_order = swaps.all_changes(before.swaps, (id, was, now) => match (was, now) {
+      (none, some(swap)) =>
+        swaps.get((swap.in_return, id.1)) is some(next) and is_next_in_circle(swap, next)
+      else => true
+    })
+
+    tx.guard_rule("a swap is repaid by the next one in its circle", circles_are_in_order)
+
+    finders_are_true = copies.all_changes(before.copies, (_, was, now) => match (was, now) {
+      (none, some(found)) => found.finder == tx.user_id and found.found_on == today
+      (some(held), some(changed)) =>
+        changed.finder == held.finder and changed.found_on == held.found_on
+      (_, none) => true
+    })
+
+    tx.guard_rule("a copy keeps its true finder and date", finders_are_true)
 
     history_is_fixed = swaps.all_old_rows(before.swaps, _ => false)
     kept_history = tx.keeps_rule("a swap's record never changes", history_is_fixed)
@@ -148,6 +176,17 @@ fn has_arrived_as_asked(before: State, after: State, given: CopyId, received: Co
   some(:offered(offer)) = before.copies.get(given)?.place else return false
   arrived = after.copies.get(received) else return false
   if offer.paste_on_arrival { arrived.place is :pasted } else { arrived.place is :loose }
+}
+
+fn has_moved(before: State, after: State, moved: CopyId, swap: Swap) -> Bool {
+  swap.from != swap.to
+    and before.copies.get(moved)?.owner == swap.from
+    and after.copies.get(moved)?.owner == swap.to
+}
+
+fn is_next_in_circle(swap: Swap, next: Swap) -> Bool {
+  next.circle == swap.circle
+    and (next.position == swap.position + 1 or (next.position == 0 and swap.position > 0))
 }
 
 fn is_earned(before: State, after: State, id: AwardId, award: Award) -> Bool {

@@ -42,14 +42,14 @@ fn put_on_offer(edit state: State, id: CopyId, wish: Slug, last: Int = 31, paste
   set_place(edit state, id, :offered(offer))
 }
 
-fn swap_record(from: Str, to: Str, in_return: CopyId) -> Swap {
-  Swap { night: march(2), circle: "1", position: 0, from, to, in_return }
+fn swap_record(from: Str, to: Str, in_return: CopyId, position: Size = 0) -> Swap {
+  Swap { night: march(2), circle: "1", position, from, to, in_return }
 }
 
-fn give(edit state: State, id: CopyId, to: Str, in_return: CopyId) {
+fn give(edit state: State, id: CopyId, to: Str, in_return: CopyId, position: Size = 0) {
   held = state.copies.get(id) else panic("the sample has it")
   state.copies.put(id, StickerCopy { ..held, owner: to, place: :loose })
-  state.swaps.insert((id, midnight()), swap_record(held.owner, to, in_return))
+  state.swaps.insert((id, midnight()), swap_record(held.owner, to, in_return, position))
 }
 
 fn award(points: Bonus) -> Award {
@@ -113,6 +113,12 @@ test "a packet is opened once, by its collector" {
   expect broken_rule("ann", state => state.packets.remove(("ann", march(1)))) == rule
 }
 
+test "a packet is opened on its own day" {
+  date = each(Date.of(2027, 2, 28), march(3)) else panic("they're dates")
+  expect broken_rule("ann", state => open_packet(edit state, "ann", date, "owl"))
+    == "a packet is opened on its own day"
+}
+
 test "a copy comes from a packet, and is never destroyed" {
   rule = "a copy comes from a packet, and is never destroyed"
   expect broken_rule("ann", state => state.copies.remove(owl(5))) == rule
@@ -148,7 +154,7 @@ test "only its owner changes a copy, or the exchange if it's offered" {
 
 fn trade(edit state: State, anns: CopyId, bos: CopyId) {
   give(edit state, anns, "bo", in_return: bos)
-  give(edit state, bos, "ann", in_return: anns)
+  give(edit state, bos, "ann", in_return: anns, position: 1)
 }
 
 test "nobody gives up a copy without receiving one that they asked for" {
@@ -190,6 +196,56 @@ test "what an offer wins is pasted if it asked, and is otherwise loose" {
 
 test "one copy can't repay two" {
   expect sample().swaps.has_conflict((owl(4), midnight() - 24h), swap_record("bo", "ann", wren(5)))
+}
+
+// Returns the rule that refuses a fair trade, if the record of Ann's half is altered like this.
+fn broken_by_record(alter: fn(edit Swap)) -> Text {
+  broken_rule("", state => {
+    trade(edit state, owl(2), wren(2))
+    expect state.swaps.update((owl(2), midnight()), swap => alter(edit swap))
+  })
+}
+
+test "a new swap's record is of a move that's being made" {
+  rule = "a new swap's record is of a move that's being made"
+  expect broken_by_record(swap => swap.from = "cy") == rule
+  expect broken_by_record(swap => swap.to = "cy") == rule
+  expect broken_by_record(swap => swap.night = march(3)) == rule
+
+  // The copy stays where it is, or doesn't exist.
+  (id, record) = (owl(each(3, 9)), swap_record("ann", each("ann", "bo"), wren(2)))
+  expect broken_rule("", state => state.swaps.insert((id, midnight()), record)) == rule
+
+  // A real move is recorded a second time.
+  expect broken_rule("", state => {
+    trade(edit state, owl(2), wren(2))
+    state.swaps.insert((owl(2), midnight() + 1h), swap_record("ann", "bo", wren(2)))
+  }) == rule
+}
+
+test "a swap is repaid by the next one in its circle" {
+  rule = "a swap is repaid by the next one in its circle"
+  expect broken_by_record(swap => swap.circle = "2") == rule
+  expect broken_by_record(swap => swap.position = each(1, 2)) == rule
+}
+
+test "a copy keeps its true finder and date" {
+  rule = "a copy keeps its true finder and date"
+  expect broken_rule(
+    "ann",
+    state => change_copy(edit state, owl(3), held => held.found_on = march(2)),
+  ) == rule
+
+  // The sixth owl is in the packet that's being opened.
+  expect broken_rule("ann", state => {
+    open_packet(edit state, "ann", march(2), "owl")
+    change_copy(edit state, owl(each(3, 6)), held => held.finder = "bo")
+  }) == rule
+
+  expect broken_rule("", state => {
+    trade(edit state, owl(2), wren(2))
+    change_copy(edit state, owl(2), held => held.finder = "bo")
+  }) == rule
 }
 
 test "a swap's record never changes" {
