@@ -1,4 +1,5 @@
 // The points for a finished page, which are paid at midnight, and the leaderboard.
+import error
 import json { Json }
 import time { Date }
 import server/http { Request, SignedIn }
@@ -37,9 +38,12 @@ pub fn award_if_finished(
   state.awards.insert((collector, set_id), award)
 }
 
-fn pay(edit state: State, edit _tx: Tx, id: AwardId) {
+fn pay(edit state: State, edit tx: Tx, id: AwardId) {
   award = state.awards.get(id) else panic("a row that's due is there")
-  if award.is_paid() { panic("an award that's due isn't paid") }
+  due = award.due else panic("an award that's due isn't paid")
+
+  // The clock may have been set back since this was found to be due. It's tried again later.
+  if tx.now < due { fail error.other("the bonus isn't due yet") }
 
   var winner = state.collector(award.winner)
   winner.points += award.points

@@ -1,4 +1,4 @@
-import server/scenarios { TestClient, wait }
+import server/scenarios { move_clock, TestClient, wait }
 import ./scenes { deal, editor, pass_midnight, set_json, sign_up, with_server }
 
 with scenarios
@@ -24,6 +24,27 @@ test "whatever fails, a finished page's bonus is paid once, at midnight" {
     pass_midnight()
     expect leaders(ann) == ["1 ann 100", "2 edna 0"]
   })
+}
+
+test "a bonus waits for its midnight, even if the clock is set back" {
+  with_server(() => {
+    ann = sign_up("ann")
+    deal(ann, "owl")
+    _ = ann.post("/copies/owl/1/paste", "")
+    for (move, status) in [(14h + 56m, "due"), (-1h, "due"), (1h, "paid")] {
+      move_clock(move)
+      wait(2m)
+      expect ann.get("/album/owl").text_at("bonus_status") == status
+    }
+  })
+}
+
+test "a payment that starts too soon is put off" {
+  night = Date.of(2027, 3, 2) else panic("it's a date")
+  var state = State {}, tx = saved_state.fake_tx("", night.start_of_day() - 1ms)
+  award = Award { winner: "ann", points: 100, night, due: night.start_of_day() }
+  state.awards.insert(("ann", "birds"), award)
+  expect pay(edit state, edit tx, ("ann", "birds")) fails error.Error { .. }
 }
 
 test "a page with a gap earns nothing, even if a spare would fill it" {

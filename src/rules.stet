@@ -132,6 +132,14 @@ pub State is saved_state.Stored {
 
     tx.guard_rule("a bonus is its set's, and is for a full page", pages_are_full)
 
+    full_pages_earn = copies.all_changes(before.copies, (id, _, now) => match now {
+      some(held) if held.place is :pasted =>
+        not is_owed_a_bonus(before, after, held.owner, id.sticker)
+      else => true
+    })
+
+    tx.guard_rule("a page that's finished gets its bonus", full_pages_earn)
+
     paid_once = awards.all_changes(before.awards, (_, was, now) => match was {
       none => true
       some(award) => now == Award { ..award, due: none }
@@ -139,6 +147,18 @@ pub State is saved_state.Stored {
 
     kept_paid_once = tx.keeps_rule("a bonus only changes by being paid", paid_once)
     proved require kept_paid_once
+
+    paid_on_time = awards.all_changes(before.awards, (_, was, now) => match (was, now) {
+      (some(award), _) => award.due is some(due) and due <= tx.now
+      (none, some(award)) => {
+        // Either its winner has finished the page by day, or the exchange has.
+        night = if award.winner == tx.user_id { days.date_after(tx.now, 1) } else { today }
+        award.night == night and award.due == days.start_of(night)
+      }
+      (none, none) => true
+    })
+
+    tx.guard_rule("a bonus is due at its midnight, and isn't paid before", paid_on_time)
 
     points_add_up = awards.totals_match(
       before.awards,
@@ -192,6 +212,11 @@ fn is_next_in_circle(swap: Swap, next: Swap) -> Bool {
 fn is_earned(before: State, after: State, id: AwardId, award: Award) -> Bool {
   set = after.sets.get(id.1) else return false
   award.winner == id.0 and award.points == set.bonus and is_full(before, after, award.winner, set)
+}
+
+fn is_owed_a_bonus(before: State, after: State, collector: Str, sticker: Str) -> Bool {
+  (set_id, set) = after.set_of(sticker)
+  not after.awards.has((collector, set_id)) and is_full(before, after, collector, set)
 }
 
 // A pasted copy stays, and `before` is much quicker to search after a large change.

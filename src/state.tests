@@ -52,12 +52,12 @@ fn give(edit state: State, id: CopyId, to: Str, in_return: CopyId, position: Siz
   state.swaps.insert((id, midnight()), swap_record(held.owner, to, in_return, position))
 }
 
-fn award(points: Bonus) -> Award {
-  Award { winner: "ann", points, night: march(2), due: midnight() }
+fn award(points: Bonus, day: Int = 2) -> Award {
+  Award { winner: "ann", points, night: march(day), due: march(day).start_of_day() }
 }
 
 // Ann has five owls, of which the first is pasted, and Bo has five wrens. Some are on offer, and
-// Ann has a bonus due.
+// Ann has a bonus due now and another tomorrow.
 fn sample() -> State {
   var state = State {}
   state.sets.insert("birds", birds())
@@ -72,6 +72,7 @@ fn sample() -> State {
   put_on_offer(edit state, wren(5), "owl", last: 1)
   state.swaps.insert((owl(5), midnight() - 24h), swap_record("bo", "ann", wren(5)))
   state.awards.insert(("ann", "moths"), award(50))
+  state.awards.insert(("ann", "bats"), award(50, day: 3))
   state
 }
 
@@ -253,16 +254,36 @@ test "a swap's record never changes" {
     == "a swap's record never changes"
 }
 
+// Returns the rule that refuses this award, when Ann finishes her page of birds by day.
+fn broken_by_award(given: Award?) -> Text {
+  broken_rule("ann", state => {
+    open_packet(edit state, "ann", march(2), "wren")
+    set_place(edit state, wren(6), :pasted)
+    if given is some(bonus) { state.awards.insert(("ann", "birds"), bonus) }
+  })
+}
+
 test "a bonus is its set's, and is for a full page" {
   rule = "a bonus is its set's, and is for a full page"
   expect broken_rule("ann", state => state.awards.insert(("ann", "birds"), award(100))) == rule
 
   points = each(100, 101)
-  expect broken_rule("ann", state => {
-    open_packet(edit state, "ann", march(2), "wren")
-    change_copy(edit state, wren(6), held => held.place = :pasted)
-    state.awards.insert(("ann", "birds"), award(points))
-  }) == if points == 100 { "" } else { rule }
+  expect broken_by_award(award(points, day: 3)) == if points == 100 { "" } else { rule }
+}
+
+test "a page that's finished gets its bonus" {
+  expect broken_by_award(none) == "a page that's finished gets its bonus"
+}
+
+test "a bonus is due at its midnight, and isn't paid before" {
+  rule = "a bonus is due at its midnight, and isn't paid before"
+  expect broken_by_award(award(100, day: each(2, 4))) == rule
+  expect broken_by_award(Award { ..award(100, day: 3), due: midnight() }) == rule
+  expect broken_by_award(Award { ..award(100, day: 3), due: none }) == rule
+  expect broken_rule("", state => {
+    state.awards.put(("ann", "bats"), Award { ..award(50, day: 3), due: none })
+    state.collectors.put("ann", Collector { ..state.collector("ann"), points: 50 })
+  }) == rule
 }
 
 test "a bonus only changes by being paid" {
