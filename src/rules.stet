@@ -105,6 +105,13 @@ pub State is saved_state.Stored {
       arrives_as_asked,
     )
 
+    no_doubles = swaps.all_changes(before.swaps, ((moved, _), was, now) => match (was, now) {
+      (none, some(swap)) => not before.has_sticker(swap.to, moved.sticker)
+      else => true
+    })
+
+    tx.guard_rule("nobody receives a sticker that they had", no_doubles)
+
     circles_are_in_order = swaps.all_changes(before.swaps, (id, was, now) => match (was, now) {
       (none, some(swap)) =>
         swaps.get((swap.in_return, id.1)) is some(next) and is_next_in_circle(swap, next)

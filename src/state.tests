@@ -56,8 +56,8 @@ fn award(points: Bonus, day: Int = 2) -> Award {
   Award { winner: "ann", points, night: march(day), due: march(day).start_of_day() }
 }
 
-// Ann has five owls, of which the first is pasted, and Bo has five wrens. Some are on offer, and
-// Ann has a bonus due now and another tomorrow.
+// Ann has five owls, of which the first is pasted, Bo has five wrens, and Cy has the sixth of each.
+// Some are on offer, and Ann has a bonus due now and another tomorrow.
 fn sample() -> State {
   var state = State {}
   state.sets.insert("birds", birds())
@@ -70,6 +70,8 @@ fn sample() -> State {
   put_on_offer(edit state, wren(3), "rook")
   put_on_offer(edit state, wren(4), "owl", last: 2, pastes: true)
   put_on_offer(edit state, wren(5), "owl", last: 1)
+  put_on_offer(edit state, print_copy(edit state, "cy", march(1), "wren"), "owl")
+  _ = print_copy(edit state, "cy", march(1), "owl")
   state.swaps.insert((owl(5), midnight() - 24h), swap_record("bo", "ann", wren(5)))
   state.awards.insert(("ann", "moths"), award(50))
   state.awards.insert(("ann", "bats"), award(50, day: 3))
@@ -195,6 +197,13 @@ test "what an offer wins is pasted if it asked, and is otherwise loose" {
   }) == rule
 }
 
+test "nobody receives a sticker that they had" {
+  expect broken_rule("", state => {
+    give(edit state, owl(2), "cy", in_return: wren(6))
+    give(edit state, wren(6), "ann", in_return: owl(2), position: 1)
+  }) == "nobody receives a sticker that they had"
+}
+
 test "one copy can't repay two" {
   expect sample().swaps.has_conflict((owl(4), midnight() - 24h), swap_record("bo", "ann", wren(5)))
 }
@@ -237,10 +246,10 @@ test "a copy keeps its true finder and date" {
     state => change_copy(edit state, owl(3), held => held.found_on = march(2)),
   ) == rule
 
-  // The sixth owl is in the packet that's being opened.
+  // The seventh owl is in the packet that's being opened.
   expect broken_rule("ann", state => {
     open_packet(edit state, "ann", march(2), "owl")
-    change_copy(edit state, owl(each(3, 6)), held => held.finder = "bo")
+    change_copy(edit state, owl(each(3, 7)), held => held.finder = "bo")
   }) == rule
 
   expect broken_rule("", state => {
@@ -258,7 +267,7 @@ test "a swap's record never changes" {
 fn broken_by_award(given: Award?) -> Text {
   broken_rule("ann", state => {
     open_packet(edit state, "ann", march(2), "wren")
-    set_place(edit state, wren(6), :pasted)
+    set_place(edit state, wren(7), :pasted)
     if given is some(bonus) { state.awards.insert(("ann", "birds"), bonus) }
   })
 }
