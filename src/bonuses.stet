@@ -28,6 +28,8 @@ pub fn award_if_finished(
   night: Date,
 ) {
   (set_id, set) = state.set_of(sticker)
+  if state.awards.has((collector, set_id)) { return }  // Two arrivals can finish one page.
+
   is_finished = set.stickers.all(each => {
     earlier.has_pasted(collector, each.id) or state.has_pasted(collector, each.id)
   })

@@ -17,8 +17,20 @@ spec fn is_path(bids: [Bid], path: [Size]) -> Bool {
   every at in 1..path.size { wants(bids, path[at - 1], path[at]) }
 }
 
-spec fn is_circle(bids: [Bid], circle: [Size]) -> Bool {
+pub spec fn is_circle(bids: [Bid], circle: [Size]) -> Bool {
   circle.size > 0 and is_path(bids, circle) and wants(bids, circle[circle.size - 1], circle[0])
+}
+
+pub spec fn are_apart(circles: [Circle]) -> Bool {
+  every a, one in circles {
+    every b, other in circles {
+      every i in 0..one.size {
+        every j in 0..other.size {
+          if one[i] == other[j] { a == b and i == j }
+        }
+      }
+    }
+  }
 }
 
 type Status = waiting | on_path | gone
@@ -39,11 +51,12 @@ pub fn find(bids: [Bid]) -> List<Circle> {
 
   // No bid is in two circles, or twice in one, so each copy that's given is received just once.
   claim every bid in 0..bids.size { result.sum(circle => circle.count_of(bid)) <= 1 }
+  claim are_apart(result)
 
   var search = Search { status: List.filled(bids.size, Status.waiting), queues: queues_of(bids) }
   var circles = List<Circle>()
   for start in 0..bids.size {
-    invariant is_tracked(search.status, [], circles)
+    invariant is_tracked(search.status, [], circles) and are_apart(circles)
 
     if search.status[start] is :gone { continue }
     search.status[start] = :on_path
@@ -51,6 +64,15 @@ pub fn find(bids: [Bid]) -> List<Circle> {
     while path.last() is some(last) {
       invariant every circle in circles { is_circle(bids, circle) }
       invariant is_path(bids, path) and is_tracked(search.status, path, circles)
+      invariant are_apart(circles)
+      invariant every circle in circles {
+        every bid in circle { bid < bids.size and search.status[bid] is :gone }
+      }
+
+      invariant every bid in path { bid < bids.size and search.status[bid] is :on_path }
+      invariant every j in 0..path.size {
+        every i in 0..j { path[i] != path[j] }
+      }
 
       match search.best_available(bids, bids[last]) {
         none => {

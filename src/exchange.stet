@@ -1,4 +1,6 @@
 // The exchange at midnight. It's one change, so a crash leaves either every circle swapped or none.
+part exchange_facts
+
 import time { Date }
 import server/http
 import server/jobs
@@ -6,98 +8,141 @@ import server/saved_state { Tx }
 import ./bonuses
 import ./circles { Bid }
 import ./days
-import ./state { CopyId, database, State, StickerCopy, Swap, SwapId }
+import ./state { AwardId, CopyId, database, Offer, State, StickerCopy, Swap, SwapId }
 
 // If the server is down at midnight, the exchange is held when it next starts.
 pub fn schedule(edit router: http.Router<Text>) {
   router.background(() => jobs.daily(database, "exchange", days.game_zone(), hold))
 }
 
+// A copy that's in tonight's exchange, as it was in the evening.
+data Lot { id: CopyId, held: StickerCopy, offer: Offer }
+
 pub fn hold(edit state: State, edit tx: Tx) {
-  claim has_same_copies(old state, state)
-
   (evening, night) = (copy state, days.date_at(tx.now))
-
-  // This finds some only if the server was down on their last night.
-  lapse_offers(edit state, night)
-
-  market = state.copies.all_by(it => it.market).to_list()
-  bids = market.map(((id, held)) => bid_for(state, id, held))
-  found = circles.find(bids)
-  for circle in found {
-    invariant has_same_copies(old state, state) and only_adds_swaps(old state, state)
-
-    swap_around(edit state, evening, circle.map(at => market[at].0), tx.new_id(), tx.now)
-  }
-
-  lapse_offers(edit state, days.date_after(tx.now, 1))
-  swaps = found.sum(circle => circle.size)
-  tx.log_after_commit("exchange: offers={market.size} swapped={swaps} circles={found.size}")
+  lots = lots_for(evening, night)
+  settle_offers(edit state, edit tx, lots, night)
+  award_pages(edit state, evening, lots, night)
 }
 
-// The same numbered copies exist, so each sticker has as many as it had.
-spec fn has_same_copies(before: State, after: State) -> Bool {
-  every id: CopyId {
-    (after.copies.row(id) is none) == (before.copies.row(id) is none)
-  }
-}
-
-spec fn only_adds_swaps(before: State, after: State) -> Bool {
-  every id: SwapId {
-    if before.swaps.row(id) is not none { identical(after.swaps.row(id), before.swaps.row(id)) }
-  }
-}
-
-fn on_offer(state: State, id: CopyId) -> StickerCopy {
-  held = state.copies.get(id) else panic("a copy is never destroyed")
-  if held.place is not :offered(_) {
-    panic("the exchange only takes offered copies, and each once")
-  }
-
-  held
-}
-
-// Withdraws the offers whose last night is before this one.
-fn lapse_offers(edit state: State, night: Date) {
+// Swaps around each circle, and lets the offers that have had their last night lapse.
+fn settle_offers(edit state: State, edit tx: Tx, lots: [Lot], night: Date) {
+  proved require are_lots(state, lots, night)
   claim has_same_copies(old state, state)
+  claim is_fair_night(old state, state, tx.now, night)
 
-  for id in state.copies.all_by(it => it.last_night).before(night).keys() {
-    state.copies.put(id, StickerCopy { ..on_offer(state, id), place: :loose })
+  found = circles.find(lots.map(lot => bid_for(state, lot)))
+  for done, circle in found {
+    invariant only_trades(old state, state, tx.now, night)
+    invariant every later in done..found.size {
+      every at in found[later] {
+        at < lots.size and is_untouched(old state, state, lots[at].id)
+      }
+    }
+
+    members = circle.map(at => lots[at])
+    swap_around(edit state, proof_only(old state), members, tx.new_id(), tx.now, night)
   }
+
+  lapse_offers(edit state, night)
+  swaps = found.sum(circle => circle.size)
+  tx.log_after_commit("exchange: offers={lots.size} swapped={swaps} circles={found.size}")
+}
+
+// Returns tonight's offers, with each sticker's oldest first. The market has older ones too, if the
+// server was down on their last night.
+fn lots_for(state: State, night: Date) -> List<Lot> {
+  claim are_lots(state, result, night)
+
+  // The Map keeps the index's order, and shows the proof that no copy comes twice.
+  market = Map.of_pairs(state.copies.all_by(it => it.market).to_list())
+  var lots = List<Lot>()
+  for id, held in market {
+    invariant every lot in lots { not _rest.has(lot.id) }
+
+    if held.place is :offered(offer) and night <= offer.last_night {
+      lots.push(Lot { id, held, offer })
+    }
+  }
+
+  lots
 }
 
 // A collector may have come by a sticker since they wished for it, and then the wish is passed
 // over. That also keeps them from trading with themselves.
-fn bid_for(state: State, id: CopyId, held: StickerCopy) -> Bid {
-  :offered(offer) = held.place else panic("only offered copies are in the market")
-  wishes = offer.wishes.filter(wish => not state.has_sticker(held.owner, wish))
-  Bid { collector: held.owner, sticker: id.sticker, wishes }
+fn bid_for(state: State, lot: Lot) -> Bid {
+  claim result.collector == lot.held.owner and result.sticker == lot.id.sticker
+  claim every wish in result.wishes { would_take(state, lot, wish) }
+
+  wishes = lot.offer.wishes.filter(wish => not state.has_sticker(lot.held.owner, wish))
+  Bid { collector: lot.held.owner, sticker: lot.id.sticker, wishes }
 }
 
-// Gives the owner of each copy the next one, and the owner of the last the first.
-fn swap_around(edit state: State, evening: State, ids: [CopyId], circle: Str, now: Moment) {
-  claim has_same_copies(old state, state) and only_adds_swaps(old state, state)
+// Gives the owner of each lot the next one, and the owner of the last the first.
+fn swap_around(
+  edit state: State,
+  evening: ProofOnly<State>,
+  lots: [Lot],
+  circle: Str,
+  now: Moment,
+  night: Date,
+) {
+  proved require are_lots(evening, lots, night) and is_fair_circle(evening, lots)
+  proved require every lot in lots { is_untouched(evening, state, lot.id) }
+  proved require only_trades(evening, state, now, night)
+  claim only_trades(evening, state, now, night)
+  claim only_touches(old state, state, lots, now)
 
-  night = days.date_at(now)
-  before = ids.map(id => on_offer(state, id))
-  for position, id in ids {
-    (given, receiver) = (on_offer(state, id), before[(position + ids.size - 1) % ids.size])
-    (from, to) = (given.owner, receiver.owner)
+  for position, lot in lots {
+    invariant only_touches(old state, state, lots, now)
+    invariant every done in 0..position { is_passed_on(state, lots, done, circle, now, night) }
 
-    // Nobody receives a sticker that they have, so its slot is empty.
-    is_pasted = receiver.place is :offered(offer) and offer.paste_on_arrival
-    state.copies.put(id, StickerCopy {
-      ..given,
+    receiver = lots[previous(position, lots.size)]
+    (from, to) = (lot.held.owner, receiver.held.owner)
+    state.copies.put(lot.id, StickerCopy {
+      ..lot.held,
       owner: to,
-      place: if is_pasted { :pasted } else { :loose },
+      place: if receiver.offer.paste_on_arrival { :pasted } else { :loose },
     })
 
-    if is_pasted {
-      bonuses.award_if_finished(edit state, evening, to, id.sticker, night)
-    }
+    in_return = lots[next(position, lots.size)].id
+    state.swaps.insert((lot.id, now), Swap { night, circle, position, from, to, in_return })
+  }
 
-    in_return = ids[(position + 1) % ids.size]
-    swap = Swap { night, circle, position, from, to, in_return }
-    state.swaps.insert((id, now), swap)
+  prove every lot in lots { evening.owns(lot.held.owner, lot.id.sticker) }
+  prove every at in 0..lots.size { is_traded(evening, state, lots[at].id, now, night) } by {
+    prove is_passed_on(state, lots, next(at, lots.size), circle, now, night)
+    prove would_take(evening, lots[previous(at, lots.size)], lots[at].id.sticker)
+    prove would_take(evening, lots[at], lots[next(at, lots.size)].id.sticker)
+  }
+}
+
+fn next(at: Size, size: Size) -> Int {
+  if at + 1 == size { 0 } else { at + 1 }
+}
+
+fn previous(at: Size, size: Size) -> Int {
+  if at == 0 { size - 1 } else { at - 1 }
+}
+
+// Withdraws the offers that have had their last night.
+fn lapse_offers(edit state: State, night: Date) {
+  claim every id: CopyId {
+    is_untouched(old state, state, id) or has_lapsed(old state, state, id, night)
+  }
+
+  for (id, held) in state.copies.all_by(it => it.market).to_list() {
+    if held.place is :offered(offer) and offer.last_night <= night {
+      state.copies.put(id, StickerCopy { ..held, place: :loose })
+    }
+  }
+}
+
+// Awards the pages that were finished by pasting on arrival.
+fn award_pages(edit state: State, evening: State, lots: [Lot], night: Date) {
+  for lot in lots {
+    if state.copies.get(lot.id) is some(held) and held.place is :pasted {
+      bonuses.award_if_finished(edit state, evening, held.owner, lot.id.sticker, night)
+    }
   }
 }

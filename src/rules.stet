@@ -39,7 +39,8 @@ pub State is saved_state.Stored {
     proved require kept_opened_once
 
     opened_on_its_day = packets.all_changes(before.packets, ((_, date), _, _) => date == today)
-    tx.guard_rule("a packet is opened on its own day", opened_on_its_day)
+    kept_own_day = tx.keeps_rule("a packet is opened on its own day", opened_on_its_day)
+    proved require kept_own_day
 
     // A copy's key has its sticker, so this fixes the number of copies of each.
     none_lost_or_forged = copies.all_changes(before.copies, (id, was, now) => match (was, now) {
@@ -75,17 +76,22 @@ pub State is saved_state.Stored {
       some(held) => now?.owner == held.owner or is_repaid(before, after, (id, tx.now), held)
     })
 
-    tx.guard_rule(
+    kept_fair = tx.keeps_rule(
       "nobody gives up a copy without receiving one that they asked for",
       swaps_are_fair,
     )
+    proved require kept_fair
 
     offers_are_followed = copies.all_changes(before.copies, (_, was, now) => match (was, now) {
       (some(held), some(changed)) => held.owner == tx.user_id or follows_offer(held, changed, today)
       else => true
     })
 
-    tx.guard_rule("a job only swaps an offered copy, or lets its offer lapse", offers_are_followed)
+    kept_offers = tx.keeps_rule(
+      "a job only swaps an offered copy, or lets its offer lapse",
+      offers_are_followed,
+    )
+    proved require kept_offers
 
     records_are_true = swaps.all_changes(before.swaps, (id, was, now) => match (was, now) {
       (none, some(swap)) =>
@@ -93,24 +99,28 @@ pub State is saved_state.Stored {
       else => true
     })
 
-    tx.guard_rule("a new swap's record is of a move that's being made", records_are_true)
+    kept_records =
+      tx.keeps_rule("a new swap's record is of a move that's being made", records_are_true)
+    proved require kept_records
 
     arrives_as_asked = swaps.all_changes(before.swaps, ((given, _), was, now) => match (was, now) {
       (none, some(swap)) => has_arrived_as_asked(before, after, given, swap.in_return)
       else => true
     })
 
-    tx.guard_rule(
+    kept_arrivals = tx.keeps_rule(
       "what an offer wins is pasted if it asked, and is otherwise loose",
       arrives_as_asked,
     )
+    proved require kept_arrivals
 
     no_doubles = swaps.all_changes(before.swaps, ((moved, _), was, now) => match (was, now) {
       (none, some(swap)) => not before.has_sticker(swap.to, moved.sticker)
       else => true
     })
 
-    tx.guard_rule("nobody receives a sticker that they had", no_doubles)
+    kept_no_doubles = tx.keeps_rule("nobody receives a sticker that they had", no_doubles)
+    proved require kept_no_doubles
 
     circles_are_in_order = swaps.all_changes(before.swaps, (id, was, now) => match (was, now) {
       (none, some(swap)) =>
@@ -118,7 +128,9 @@ pub State is saved_state.Stored {
       else => true
     })
 
-    tx.guard_rule("a swap is repaid by the next one in its circle", circles_are_in_order)
+    kept_order =
+      tx.keeps_rule("a swap is repaid by the next one in its circle", circles_are_in_order)
+    proved require kept_order
 
     finders_are_true = copies.all_changes(before.copies, (_, was, now) => match (was, now) {
       (none, some(found)) => found.finder == tx.user_id and found.found_on == today
@@ -127,7 +139,8 @@ pub State is saved_state.Stored {
       (_, none) => true
     })
 
-    tx.guard_rule("a copy keeps its true finder and date", finders_are_true)
+    kept_finders = tx.keeps_rule("a copy keeps its true finder and date", finders_are_true)
+    proved require kept_finders
 
     history_is_fixed = swaps.all_old_rows(before.swaps, _ => false)
     kept_history = tx.keeps_rule("a swap's record never changes", history_is_fixed)

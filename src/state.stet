@@ -83,7 +83,6 @@ pub data CopyIndexes {
   slot: store.Index<(Text, Text)>,    // the pasted copies, by owner and sticker
   offered_by: store.Index<Text>,
   market: store.Index<(Text, Text)>,  // the offered copies, by sticker and offer id
-  last_night: store.Index<Date>,
 }
 
 pub CopyIndexes is store.Indexes<CopyId, StickerCopy> {
@@ -96,7 +95,6 @@ pub CopyIndexes is store.Indexes<CopyId, StickerCopy> {
         @spare_of.add(held.owner)
         @offered_by.add(held.owner)
         @market.add((id.sticker, offer.id))
-        @last_night.add(offer.last_night)
       }
       :pasted => @slot.add_unique((held.owner, id.sticker))
     }
@@ -191,5 +189,13 @@ pub fn State.has_pasted(self, collector: Str, sticker: Str) -> Bool {
 
 // Returns whether the collector has a copy of the sticker, pasted or spare.
 pub fn State.has_sticker(self, collector: Str, sticker: Str) -> Bool {
+  claim result == @owns(collector, sticker)
+
   @copies.count_by(it => it.holder, (collector, sticker)) > 0
+}
+
+pub spec fn State.owns(self, collector: Str, sticker: Str) -> Bool {
+  any id: CopyId {
+    id.sticker == sticker and @copies.row(id) is some(held) and held.owner == collector
+  }
 }

@@ -4,12 +4,12 @@ import exec
 import json { Json }
 import settings
 import tasks
-import time
 import web
 import zone { Zone }
 import server/rules
 import server/saved_state { Tx }
 import ./driver { call, set_count, start, sticker_id, stop }
+import ../src/days
 import ../src/draw { Seed }
 import ../src/offers { max_offers }
 import ../src/state { Collector, CopyId, database, Offer, Place, State, StickerCopy }
@@ -22,7 +22,7 @@ const ring = set_count / 5
 // Opens a packet that has one sticker for each of five pages. Those of the first slot are offered,
 // and the others are pasted.
 fn open_packet(edit state: State, edit tx: Tx, number: Int, slot: Int) {
-  (owner, today) = (tx.user_id, time.date(tx.now))
+  (owner, today) = (tx.user_id, days.date_at(tx.now))
   var packet = List<CopyId>()
   for page in 0..5 {
     (own_set, next_set) = (number % ring * 5 + page, (number + 1) % ring * 5 + page)

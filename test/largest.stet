@@ -4,11 +4,11 @@ import exec
 import json { Json }
 import settings
 import tasks
-import time
 import zone { Zone }
 import server/rules
 import server/saved_state
 import ./driver { call, set_count, set_json, start, sticker_id, stop }
+import ../src/days
 import ../src/draw { Seed }
 import ../src/offers { max_offers }
 import ../src/state { Collector, CopyId, database, Offer, Slug, Sticker, StickerCopy }
@@ -28,7 +28,7 @@ fn fill_the_exchange() {
   with saved_state.Store = take store, settings.Given = settings.give(Zone.new_utc()) {
     _ = tasks.map_index(collectors, 200, number => {
       database.change(rules.no_caller(), (state, tx) => {
-        (owner, today) = (number.zero_pad(32), time.date(tx.now))
+        (owner, today) = (number.zero_pad(32), days.date_at(tx.now))
         tx.act_for(operator, owner)
         state.collectors.insert(owner, Collector { name: "collector {number}", seed: Seed(0) })
 

@@ -1,0 +1,130 @@
+// The terms that the exchange's claims use. None of this runs.
+part of exchange
+
+// The same numbered copies exist, so each sticker has as many as it had.
+spec fn has_same_copies(before: State, after: State) -> Bool {
+  every id: CopyId {
+    (after.copies.row(id) is none) == (before.copies.row(id) is none)
+  }
+}
+
+// Each lot is a different copy, whose offer stands tonight.
+spec fn are_lots(evening: State, lots: [Lot], night: Date) -> Bool {
+  (every lot in lots {
+    identical(evening.copies.row(lot.id), some(lot.held))
+      and lot.held.place is :offered(offer)
+      and identical(offer, lot.offer)
+      and night <= lot.offer.last_night
+  })
+    and every j in 0..lots.size {
+      every i in 0..j { lots[i].id != lots[j].id }
+    }
+}
+
+spec fn would_take(evening: State, lot: Lot, sticker: Str) -> Bool {
+  lot.offer.wishes.any(wish => wish == sticker) and not evening.owns(lot.held.owner, sticker)
+}
+
+spec fn is_fair_circle(evening: State, lots: [Lot]) -> Bool {
+  lots.size <= 1 << 48 and every at in 0..lots.size {
+    would_take(evening, lots[at], lots[next(at, lots.size)].id.sticker)
+  }
+}
+
+spec fn is_untouched(before: State, after: State, id: CopyId) -> Bool {
+  identical(after.copies.row(id), before.copies.row(id))
+}
+
+// Only these lots have changed, and any new record is of one of them.
+spec fn only_touches(before: State, after: State, lots: [Lot], now: Moment) -> Bool {
+  (every id: CopyId {
+    is_untouched(before, after, id) or any lot in lots { lot.id == id }
+  })
+    and every id: SwapId {
+      identical(after.swaps.row(id), before.swaps.row(id))
+        or (before.swaps.row(id) is none and id.1 == now and any lot in lots { lot.id == id.0 })
+    }
+}
+
+// The lot at this position has gone to the owner of the one before it, and its record says so.
+spec fn is_passed_on(
+  state: State,
+  lots: [Lot],
+  at: Int,
+  circle: Str,
+  now: Moment,
+  night: Date,
+) -> Bool {
+  if not (0 <= at < lots.size <= 1 << 48) { return false }
+  (lot, receiver) = (lots[at], lots[previous(at, lots.size)])
+  (from, to) = (lot.held.owner, receiver.held.owner)
+  moved = StickerCopy {
+    ..lot.held,
+    owner: to,
+    place: if receiver.offer.paste_on_arrival { :pasted } else { :loose },
+  }
+
+  swap = Swap { night, circle, position: at, from, to, in_return: lots[next(at, lots.size)].id }
+  identical(state.copies.row(lot.id), some(moved))
+    and identical(state.swaps.row((lot.id, now)), some(swap))
+}
+
+// The copy has changed hands as its offer asked, its owner has been repaid, and the record is true.
+spec fn is_traded(evening: State, state: State, id: CopyId, now: Moment, night: Date) -> Bool {
+  held = evening.copies.row(id) else return false
+  :offered(offer) = held.place else return false
+  moved = state.copies.row(id) else return false
+  swap = state.swaps.row((id, now)) else return false
+  wanted = evening.copies.row(swap.in_return) else return false
+  received = state.copies.row(swap.in_return) else return false
+  following = state.swaps.row((swap.in_return, now)) else return false
+
+  has_moved =
+    moved.owner != held.owner and moved.place is not :offered(_) and night <= offer.last_night
+  is_repaid = offer.wishes.any(wish => wish == swap.in_return.sticker)
+    and wanted.owner != held.owner
+    and received.owner == held.owner
+  is_placed = if offer.paste_on_arrival {
+    received.place is :pasted
+  } else {
+    received.place is :loose
+  }
+
+  is_recorded = swap.night == night and swap.from == held.owner and swap.to == moved.owner
+  is_in_order = following.circle == swap.circle
+    and (following.position == swap.position + 1 or (following.position == 0 and swap.position > 0))
+  keeps_finder = moved.finder == held.finder and moved.found_on == held.found_on
+  is_new = not evening.owns(moved.owner, id.sticker)
+  has_moved and is_repaid and is_placed and is_recorded and is_in_order and keeps_finder and is_new
+}
+
+// Each record that has changed is a new one, of a copy that was traded.
+spec fn only_records_trades(evening: State, state: State, now: Moment, night: Date) -> Bool {
+  every id: SwapId {
+    identical(state.swaps.row(id), evening.swaps.row(id))
+      or (evening.swaps.row(id) is none
+        and id.1 == now
+        and is_traded(evening, state, id.0, now, night))
+  }
+}
+
+spec fn only_trades(evening: State, state: State, now: Moment, night: Date) -> Bool {
+  only_records_trades(evening, state, now, night) and every id: CopyId {
+    is_untouched(evening, state, id) or is_traded(evening, state, id, now, night)
+  }
+}
+
+spec fn is_fair_night(evening: State, morning: State, now: Moment, night: Date) -> Bool {
+  only_records_trades(evening, morning, now, night) and every id: CopyId {
+    is_untouched(evening, morning, id)
+      or has_lapsed(evening, morning, id, night)
+      or is_traded(evening, morning, id, now, night)
+  }
+}
+
+spec fn has_lapsed(before: State, after: State, id: CopyId, night: Date) -> Bool {
+  before.copies.row(id) is some(held)
+    and held.place is :offered(offer)
+    and offer.last_night <= night
+    and identical(after.copies.row(id), some(StickerCopy { ..held, place: :loose }))
+}
