@@ -6,7 +6,6 @@ import server/http { Request, SignedIn }
 import server/jobs
 import server/saved_state { Tx }
 import server/verbs { Verbs }
-import ./days
 import ./paging { Paged, paged, Wanted }
 import ./state { Award, AwardId, database, State }
 
@@ -15,8 +14,8 @@ pub fn add_routes(edit router: http.Router<Text>) {
   router.background(() => jobs.when_due(database, s => s.awards.times(it => it.due), pay))
 }
 
-// Call this after a sticker is pasted. If that has finished its page, the bonus is paid at the
-// midnight that begins `night`.
+// Call this after a sticker is pasted. If that has finished its page, the bonus is paid at `due`,
+// the midnight that begins `night`.
 //
 // `earlier` is the state as this change found it. That's searched first, since a table that has had
 // a whole night's edits takes ten times as long.
@@ -26,6 +25,7 @@ pub fn award_if_finished(
   collector: Str,
   sticker: Str,
   night: Date,
+  due: Moment,
 ) {
   (set_id, set) = state.set_of(sticker)
   if state.awards.has((collector, set_id)) { return }  // Two arrivals can finish one page.
@@ -36,7 +36,7 @@ pub fn award_if_finished(
 
   if not is_finished { return }
 
-  award = Award { winner: collector, points: set.bonus, night, due: days.start_of(night) }
+  award = Award { winner: collector, points: set.bonus, night, due }
   state.awards.insert((collector, set_id), award)
 }
 

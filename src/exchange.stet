@@ -8,7 +8,7 @@ import server/saved_state { Tx }
 import ./bonuses
 import ./circles { Bid }
 import ./days
-import ./state { AwardId, CopyId, database, Offer, State, StickerCopy, Swap, SwapId }
+import ./state { AwardId, CopyId, database, Offer, State, StickerCopy, StickerSet, Swap, SwapId }
 
 // If the server is down at midnight, the exchange is held when it next starts.
 pub fn schedule(edit router: http.Router<Text>) {
@@ -22,7 +22,7 @@ pub fn hold(edit state: State, edit tx: Tx) {
   (evening, night) = (copy state, days.date_at(tx.now))
   lots = lots_for(evening, night)
   settle_offers(edit state, edit tx, lots, night)
-  award_pages(edit state, evening, lots, night)
+  award_pages(edit state, evening, lots, night, days.start_of(night))
 }
 
 // Swaps around each circle, and lets the offers that have had their last night lapse.
@@ -30,10 +30,11 @@ fn settle_offers(edit state: State, edit tx: Tx, lots: [Lot], night: Date) {
   proved require are_lots(state, lots, night)
   claim has_same_copies(old state, state)
   claim is_fair_night(old state, state, tx.now, night)
+  claim only_pastes(old state, state, lots)
 
   found = circles.find(lots.map(lot => bid_for(state, lot)))
   for done, circle in found {
-    invariant only_trades(old state, state, tx.now, night)
+    invariant only_trades(old state, state, tx.now, night) and only_pastes(old state, state, lots)
     invariant every later in done..found.size {
       every at in found[later] {
         at < lots.size and is_untouched(old state, state, lots[at].id)
@@ -139,10 +140,13 @@ fn lapse_offers(edit state: State, night: Date) {
 }
 
 // Awards the pages that were finished by pasting on arrival.
-fn award_pages(edit state: State, evening: State, lots: [Lot], night: Date) {
-  for lot in lots {
+fn award_pages(edit state: State, evening: State, lots: [Lot], night: Date, due: Moment) {
+  for done, lot in lots {
+    invariant only_awards_full_pages(evening, old state, state, night, due)
+    invariant every at in 0..done { is_rewarded(evening, state, lots[at].id) }
+
     if state.copies.get(lot.id) is some(held) and held.place is :pasted {
-      bonuses.award_if_finished(edit state, evening, held.owner, lot.id.sticker, night)
+      bonuses.award_if_finished(edit state, evening, held.owner, lot.id.sticker, night, due)
     }
   }
 }

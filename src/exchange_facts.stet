@@ -128,3 +128,50 @@ spec fn has_lapsed(before: State, after: State, id: CopyId, night: Date) -> Bool
     and offer.last_night <= night
     and identical(after.copies.row(id), some(StickerCopy { ..held, place: :loose }))
 }
+
+// No copy has been pasted but these.
+spec fn only_pastes(before: State, after: State, lots: [Lot]) -> Bool {
+  every id: CopyId {
+    if after.copies.row(id) is some(held) and held.place is :pasted {
+      is_untouched(before, after, id) or any lot in lots { lot.id == id }
+    }
+  }
+}
+
+spec fn is_full(evening: State, state: State, collector: Str, set: StickerSet) -> Bool {
+  every sticker in set.stickers {
+    evening.is_in_album(collector, sticker.id) or state.is_in_album(collector, sticker.id)
+  }
+}
+
+spec fn only_awards_full_pages(
+  evening: State,
+  before: State,
+  after: State,
+  night: Date,
+  due: Moment,
+) -> Bool {
+  every id: AwardId {
+    if not identical(after.awards.row(id), before.awards.row(id)) {
+      before.awards.row(id) is none
+        and after.awards.row(id) is some(award)
+        and after.sets.row(id.1) is some(set)
+        and award.winner == id.0
+        and award.points == set.bonus
+        and award.night == night
+        and award.due == due
+        and is_full(evening, after, id.0, set)
+    }
+  }
+}
+
+// If this copy is pasted on a full page, that page has an award.
+spec fn is_rewarded(evening: State, state: State, id: CopyId) -> Bool {
+  held = state.copies.row(id) else return true
+  held.place is not :pasted or every set_id: Text {
+    if state.sets.rows_with(it => it.sticker, id.sticker).get(set_id) is some(set)
+        and is_full(evening, state, held.owner, set) {
+      state.awards.row((held.owner, set_id)) is not none
+    }
+  }
+}

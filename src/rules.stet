@@ -21,7 +21,8 @@ pub State is saved_state.Stored {
     proved require kept_sets_fixed
 
     by_editor = tx.role >= editor_role or sets.all_changes(before.sets, (_, _, _) => false)
-    tx.guard_rule("only an editor changes the sets", by_editor)
+    kept_by_editor = tx.keeps_rule("only an editor changes the sets", by_editor)
+    proved require kept_by_editor
 
     seeds_are_fixed = collectors.all_changes(before.collectors, (_, was, now) => {
       was is none or was?.seed == now?.seed
@@ -150,7 +151,8 @@ pub State is saved_state.Stored {
       was is not none or (now is some(award) and is_earned(before, after, id, award))
     })
 
-    tx.guard_rule("a bonus is its set's, and is for a full page", pages_are_full)
+    kept_earned = tx.keeps_rule("a bonus is its set's, and is for a full page", pages_are_full)
+    proved require kept_earned
 
     full_pages_earn = copies.all_changes(before.copies, (id, _, now) => match now {
       some(held) if held.place is :pasted =>
@@ -158,7 +160,8 @@ pub State is saved_state.Stored {
       else => true
     })
 
-    tx.guard_rule("a page that's finished gets its bonus", full_pages_earn)
+    kept_awarded = tx.keeps_rule("a page that's finished gets its bonus", full_pages_earn)
+    proved require kept_awarded
 
     paid_once = awards.all_changes(before.awards, (_, was, now) => match was {
       none => true
@@ -171,14 +174,15 @@ pub State is saved_state.Stored {
     paid_on_time = awards.all_changes(before.awards, (_, was, now) => match (was, now) {
       (some(award), _) => award.due is some(due) and due <= tx.now
       (none, some(award)) => {
-        // Either its winner has finished the page by day, or the exchange has.
-        night = if award.winner == tx.user_id { days.date_after(tx.now, 1) } else { today }
-        award.night == night and award.due == days.start_of(night)
+        by_day = tx.user_id == award.winner and is_due_on(award, days.date_after(tx.now, 1))
+        by_day or (tx.user_id == "" and is_due_on(award, today))
       }
       (none, none) => true
     })
 
-    tx.guard_rule("a bonus is due at its midnight, and isn't paid before", paid_on_time)
+    kept_on_time =
+      tx.keeps_rule("a bonus is due at its midnight, and isn't paid before", paid_on_time)
+    proved require kept_on_time
 
     points_add_up = awards.totals_match(
       before.awards,
@@ -232,6 +236,10 @@ fn is_next_in_circle(swap: Swap, next: Swap) -> Bool {
 fn is_earned(before: State, after: State, id: AwardId, award: Award) -> Bool {
   set = after.sets.get(id.1) else return false
   award.winner == id.0 and award.points == set.bonus and is_full(before, after, award.winner, set)
+}
+
+fn is_due_on(award: Award, night: Date) -> Bool {
+  award.night == night and award.due == days.start_of(night)
 }
 
 fn is_owed_a_bonus(before: State, after: State, collector: Str, sticker: Str) -> Bool {

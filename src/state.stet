@@ -184,7 +184,18 @@ pub fn State.pasted_copy(self, collector: Str, sticker: Str) -> CopyId? {
 }
 
 pub fn State.has_pasted(self, collector: Str, sticker: Str) -> Bool {
+  claim result == @is_in_album(collector, sticker)
+
   @copies.count_by(it => it.slot, (collector, sticker)) > 0
+}
+
+pub spec fn State.is_in_album(self, collector: Str, sticker: Str) -> Bool {
+  any id: CopyId {
+    id.sticker == sticker
+      and @copies.row(id) is some(held)
+      and held.owner == collector
+      and held.place is :pasted
+  }
 }
 
 // Returns whether the collector has a copy of the sticker, pasted or spare.
