@@ -45,7 +45,7 @@ spec fn follows(circle: [Size], from: Int, to: Int) -> Bool {
   }
 }
 
-spec fn has_won(bids: [Bid], circles: [Circle], collector: Str, to: Int) -> Bool {
+pub spec fn has_won(bids: [Bid], circles: [Circle], collector: Str, to: Int) -> Bool {
   any from in 0..bids.size {
     bids[from].collector == collector and gets(circles, from, to)
   }

@@ -32,8 +32,22 @@ fn settle_offers(edit state: State, edit tx: Tx, lots: [Lot], night: Date) {
   claim is_fair_night(old state, state, tx.now, night)
   claim only_pastes(old state, state, lots)
 
-  found = circles.find(lots.map(lot => bid_for(state, lot)))
+  // A unique index would refuse the whole night for some changes that broke these.
+  claim brings_no_doubles(old state, state)
+  claim repays_separately(old state, state, tx.now)
+
+  bids = lots.map(lot => bid_for(state, lot))
+  found = circles.find(bids)
   for done, circle in found {
+    invariant repays_separately(old state, state, tx.now)
+    invariant every id: CopyId {
+      if new_owner(old state, state, id) is some(owner) {
+        any at in 0..lots.size {
+          lots[at].id == id and circles.has_won(bids, found, owner, at)
+        }
+      }
+    }
+
     invariant only_trades(old state, state, tx.now, night) and only_pastes(old state, state, lots)
     invariant every later in done..found.size {
       every at in found[later] {
@@ -43,6 +57,11 @@ fn settle_offers(edit state: State, edit tx: Tx, lots: [Lot], night: Date) {
 
     members = circle.map(at => lots[at])
     swap_around(edit state, proof_only(old state), members, tx.new_id(), tx.now, night)
+    prove every at in 0..circle.size {
+      circles.has_won(bids, found, members[previous(at, circle.size)].held.owner, circle[at])
+    } by {
+      prove circles.gets(found, circle[previous(at, circle.size)], circle[at])
+    }
   }
 
   lapse_offers(edit state, night)
@@ -90,8 +109,9 @@ fn swap_around(
 ) {
   proved require are_lots(evening, lots, night) and is_fair_circle(evening, lots)
   proved require every lot in lots { is_untouched(evening, state, lot.id) }
-  proved require only_trades(evening, state, now, night)
-  claim only_trades(evening, state, now, night)
+  proved require only_trades(evening, state, now, night) and repays_separately(evening, state, now)
+  claim only_trades(evening, state, now, night) and repays_separately(evening, state, now)
+  claim every at in 0..lots.size { is_passed_on(state, lots, at, circle, now, night) }
   claim only_touches(old state, state, lots, now)
 
   for position, lot in lots {

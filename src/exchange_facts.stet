@@ -129,6 +129,37 @@ spec fn has_lapsed(before: State, after: State, id: CopyId, night: Date) -> Bool
     and identical(after.copies.row(id), some(StickerCopy { ..held, place: :loose }))
 }
 
+// This is none unless the copy has changed hands.
+spec fn new_owner(before: State, after: State, id: CopyId) -> Text? {
+  owner = (try after.copies.row(id)).owner
+  if before.copies.row(id)?.owner == owner { none } else { owner }
+}
+
+// Nobody has received two copies of one sticker.
+spec fn brings_no_doubles(evening: State, state: State) -> Bool {
+  every one: CopyId {
+    every other: CopyId {
+      if new_owner(evening, state, one) is some(owner)
+          and new_owner(evening, state, other) == owner {
+        one == other or one.sticker != other.sticker
+      }
+    }
+  }
+}
+
+// No copy is what was received in return for two.
+spec fn repays_separately(evening: State, state: State, now: Moment) -> Bool {
+  every one: CopyId {
+    every other: CopyId {
+      if new_owner(evening, state, one) is not none
+          and new_owner(evening, state, other) is not none {
+        one == other
+          or state.swaps.row((one, now))?.in_return != state.swaps.row((other, now))?.in_return
+      }
+    }
+  }
+}
+
 // No copy has been pasted but these.
 spec fn only_pastes(before: State, after: State, lots: [Lot]) -> Bool {
   every id: CopyId {
