@@ -6,3 +6,9 @@ limits src/main.stet
   may read $BACKUP_SENT, /etc/localtime, /usr/share/zoneinfo
   // `including` lets an operator link a subfolder to another disk, which they name in MORE_DATA.
   may edit ($DATA or data) including $MORE_DATA
+
+  // The server can't leave a change out of the rules' proofs, or have a job act as a collector.
+  only test/ may use saved_state.Tx.skip_proof, saved_state.Tx.act_for
+
+  // A draw is all that a seed gives away, and one for a later date would show a future packet.
+  only src/packets may use src/draw.packet
