@@ -22,6 +22,7 @@ pub spec fn is_circle(bids: [Bid], circle: [Size]) -> Bool {
   circle.size > 0 and is_path(bids, circle) and wants(bids, circle[circle.size - 1], circle[0])
 }
 
+// No bid has two places among the circles.
 pub spec fn are_apart(circles: [Circle]) -> Bool {
   every a, one in circles {
     every b, other in circles {
@@ -45,6 +46,7 @@ spec fn follows(circle: [Size], from: Int, to: Int) -> Bool {
   }
 }
 
+// One of the collector's bids gets the sticker of the bid `to`.
 pub spec fn has_won(bids: [Bid], circles: [Circle], collector: Str, to: Int) -> Bool {
   any from in 0..bids.size {
     bids[from].collector == collector and gets(circles, from, to)

@@ -111,7 +111,8 @@ spec fn is_settled(
     and has_no_regrets(bids, status, circles)
 }
 
-// A bid with no wish left only envies those that went before it.
+// Statuses may change, so long as any bid that goes has no wish left. Such a bid only envies those
+// that went before it.
 proof fn giving_up_settles(
   bids: [Bid],
   was: [Status],
@@ -127,14 +128,6 @@ proof fn giving_up_settles(
   }
 
   claim is_settled(bids, now, received, circles)
-
-  prove every from in 0..bids.size {
-    every to in 0..bids.size {
-      if now[from] is :gone and was[from] is not :gone and envies(bids, circles, from, to) {
-        was[to] is :gone
-      }
-    }
-  }
 }
 
 // So does a bid that gets what it points at.

@@ -130,6 +130,7 @@ fn swap_around(
     state.swaps.insert((lot.id, now), Swap { night, circle, position, from, to, in_return })
   }
 
+  // Nobody would take a sticker that they own, so each lot really changes hands.
   prove every lot in lots { evening.owns(lot.held.owner, lot.id.sticker) }
   prove every at in 0..lots.size { is_traded(evening, state, lots[at].id, now, night) } by {
     prove is_passed_on(state, lots, next(at, lots.size), circle, now, night)

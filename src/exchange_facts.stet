@@ -114,6 +114,7 @@ spec fn only_trades(evening: State, state: State, now: Moment, night: Date) -> B
   }
 }
 
+// Each copy has been left alone or traded, or its offer has lapsed.
 spec fn is_fair_night(evening: State, morning: State, now: Moment, night: Date) -> Bool {
   only_records_trades(evening, morning, now, night) and every id: CopyId {
     is_untouched(evening, morning, id)
@@ -175,6 +176,7 @@ spec fn is_full(evening: State, state: State, collector: Str, set: StickerSet) -
   }
 }
 
+// Each award that has changed is a new one for a full page, and is due tonight.
 spec fn only_awards_full_pages(
   evening: State,
   before: State,
