@@ -1,5 +1,5 @@
-import server/scenarios { move_clock, TestClient, wait }
-import ./scenes { deal, editor, pass_midnight, set_json, sign_up, with_server }
+import server/scenarios { kill, move_clock, start, TestClient, wait }
+import ./scenes { deal, editor, pass_midnight, set_json, sign_up, three_in_a_circle, with_server }
 
 with scenarios
 
@@ -35,6 +35,22 @@ test "a bonus waits for its midnight, even if the clock is set back" {
       move_clock(move)
       wait(2m)
       expect ann.get("/album/owl").text_at("bonus_status") == status
+    }
+  })
+}
+
+// The rules and the code both ask days.stet when midnight is, so no proof covers that.
+test "swaps and bonuses come at midnight in the server's zone" {
+  with_server(() => {
+    kill()
+    start(["TZ=JST-9"])
+    (ann, _, _) = three_in_a_circle()
+    _ = ann.post("/copies/owl/2/paste", "")
+    move_clock(5h + 56m)
+    for count in [0, 1] {
+      wait(2m + 30s)
+      morning = ann.get("/morning?date=2027-03-02")
+      expect morning.int_at("swaps.size") == count and morning.int_at("bonuses.size") == count
     }
   })
 }
