@@ -18,10 +18,12 @@ SPEC.md is a short brief, so these were decided here. The owner may want them ot
 1. I never give up a sticker without receiving one that I asked for.
 2. A sticker that I've pasted into my album never moves.
 3. The exchange leaves the number of copies of every sticker exactly as it was.
-4. Nobody but me can paste or offer my stickers, and only those that I offer are traded.
+4. Nobody but me can paste or offer my stickers, and only those that I offer are traded. The exchange
+   pastes what I win only if I asked it to, and leaves my offer as it is until its last night.
 5. Everyone gets one packet a day, and asking again doesn't change what's in it.
 6. I get my best wish that's still available, and never a sticker that I already have.
-7. A page's bonus is paid once, and only for a page that's full.
+7. Every full page's bonus is paid, once and not before its midnight, and no other page's is.
+8. A copy's travels are true: who found it and when, and every hand that it has passed through.
 
 ## Other rules that a user would notice
 

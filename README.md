@@ -58,30 +58,66 @@ A list is `{"items": […], "next": …}`, and takes `?limit=` (up to 200) and `
 
 ## How far it's checked
 
-**Proved** of every route and job, taking the library's store on trust:
+**Proved of every route and job.** These are the rules in src/rules.stet, which also check each
+change as it's made.
 
+- For each copy that a collector gives up, they receive one that its offer asked for, and never a
+  sticker that they had.
 - A pasted copy never moves or changes.
-- No copy is ever destroyed, and a new one only comes from a packet that its owner is opening. The
-  same numbered copies exist after the exchange as before it.
-- No collector can change another's copy, and the server's own jobs can only change one that's on offer.
-- A collector has at most one packet for each date, and it never changes once it's opened. Working
-  out today's date is only tested.
-- A bonus is never taken back or paid again, and a collector's points are the sum of those paid to them.
-- A swap's record never changes, and a published set only goes in or out of print.
+- No copy is ever destroyed, and a new one only comes from a packet that its owner is opening.
+- No collector can change another's copy. The server's own jobs can only swap an offered copy, up to
+  its offer's last night, or let the offer lapse, from that night on. What an offer wins is pasted if
+  it asked for that, and otherwise arrives as a spare with no offer.
+- A copy's travels are true. Each move gets a record, each record has the giver, receiver and night
+  of a real move, and none ever changes. Nor do a copy's finder and date.
+- A collector has at most one packet for each date. It's opened on that date, and never changes.
+- A page is awarded its set's bonus by the change that fills it, and never while it has a gap.
+- That bonus isn't paid before the next midnight, unless the exchange filled the page, and then it's
+  due at once. It's never taken back or paid again, and a collector's points are the sum of those
+  paid to them.
+- Only an editor changes the sets, and a published set only goes in or out of print.
 
-It's also proved that the search for circles puts each offer in at most one, where it gets a sticker
-from the wishes that the search was given. That it finds any circles is only tested.
+**Proved of the exchange that's saved:** the same numbered copies exist after it as before, nobody
+receives two copies of one sticker, and no copy is what's received in return for two.
 
-**Checked on every change,** which is refused whole if it breaks one of these:
+**Proved of the search for circles,** for the offers and wishes that it's given: it puts each offer
+in at most one circle, and it misses no better loop. That is, no group of offers could all have got a
+better wish by trading among themselves, leaving out stickers that their collectors won anyway.
 
-- For each copy that a collector gives up, they receive a different one that its offer asked for.
-- A page has at most one bonus, which it gets only when it's full, and is what its set names.
-- Only an editor changes the sets, and an album has at most one copy of each sticker.
+**Where the proofs stop.**
 
-**Only tested:** that each offer gets its best available wish (against the textbook method, and a
-check that no group could all have done better), that nobody receives a sticker that they have, the
-odds in a packet, the timing of midnight, what the replies show, and that crashes, races and disk
-faults neither lose a packet, a swap or a bonus nor repeat one.
+- They take the library's store on trust, and are about changes, so they say nothing of rows that
+  were saved before a rule was added.
+- They show that a change keeps the rules if it finishes, and not that it runs or finishes. A panic,
+  a time limit or a full disk would still hold up the whole night, which is then tried again.
+- The rules and the code share src/days.stet, and the lookup of a sticker's set. Those are only tested.
+- test/finished_pages.stet loads its sample data by `skip_proof`, which the server may not use.
 
-test/largest.stet runs the built server at its limits. A night on which 50,000 offers are all swapped
-took about 3 seconds and under 400 MB. Other writes wait while the exchange runs.
+**Only checked at run time,** by a unique index: an album has at most one copy of each sticker, and a
+sticker is in only one set.
+
+**Only tested:**
+
+- That the search is given every standing offer, oldest first and with its wishes in order, and that
+  every circle is saved. src/season.tests plays three fortnights through the API, and compares each
+  night's swaps with the textbook method. It checks the albums, points and travels too.
+- That the exchange is held at midnight, that old offers do lapse, and that a bonus that's due is paid.
+- That valid requests are accepted, what the replies show, and the odds in a packet.
+- That crashes, races and disk faults neither lose a packet, a swap or a bonus nor repeat one.
+
+A collector's seed is secret, since it would show their future packets. The compiler lets only
+src/draw.stet look inside one, and only src/packets.stet draw from it.
+
+## At its limits
+
+These run the built server through a night on which 50,000 offers are all swapped. Other writes wait
+while the exchange runs, and it's allowed 60 seconds.
+
+| Script | The night | The exchange took |
+|-|-|-|
+| test/largest.stet | Each offer has 20 wishes | About 4 seconds and 400 MB |
+| slow/full_pages.sh | Each swap finishes a page of 50 stickers | About 6 seconds and 850 MB, with 2.5 million copies stored |
+
+The second also kills the server as soon as the exchange is over. All 50,000 bonuses were paid within
+a few seconds of the restart. It takes three minutes, so the gate runs the same night with pages of
+two, as test/finished_pages.stet.
