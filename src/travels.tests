@@ -1,4 +1,4 @@
-import server/scenarios { Reply }
+import server/scenarios { day, move_clock, Reply, wait }
 import ./scenes { offer, pass_midnight, three_in_a_circle, with_server }
 
 with scenarios
@@ -28,6 +28,23 @@ test "a copy's page tells who found it, and each hand that it has passed through
       == ["2027-03-02 ann owl cy wren", "2027-03-03 cy owl bo wren"]
     expect ann.get("/copies/owl/2").int_at("travels.items.size") == 0
     expect ann.get("/copies/owl/6").status() == 404
+  })
+}
+
+test "travels stay in order after a clock that was ahead is put right" {
+  with_server(() => {
+    (ann, bo, cy) = three_in_a_circle()
+    move_clock(day * 3)
+    wait(5s)
+    move_clock(-day * 3)
+    _ = offer(cy, "owl/1", ["wren"])
+    _ = offer(bo, "wren/2", ["owl"])
+    pass_midnight()
+
+    owl = ann.get("/copies/owl/1")
+    expect owl.text_at("owner") == "bo"
+    expect describe(owl, "travels.items")
+      == ["2027-03-04 ann owl cy wren", "2027-03-02 cy owl bo wren"]
   })
 }
 
