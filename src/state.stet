@@ -108,14 +108,16 @@ pub type Packet = List<CopyId> where it.size == packet_size
 // ## Swaps
 
 // One copy's move in a circle. `from` gave it to `to`, and got `in_return` from the next position.
+// Later circles have greater ids, even if the clock has been set back.
 pub data Swap { night: Date, circle: Text, position: Size, from: Text, to: Text, in_return: CopyId }
 
-// The copy that moved, and when.
+// The copy that moved, and the clock's time. That can go back, so it doesn't put swaps in order.
 pub type SwapId = (CopyId, Moment)
 
 pub data SwapIndexes {
   circle: store.Index<(Text, Int)>,
   giver: store.Index<(Text, Date)>,
+  travels: store.Index<(CopyId, Text)>,  // by copy and circle, which is oldest first
   in_return: store.Index<SwapId>,
 }
 
@@ -123,6 +125,7 @@ pub SwapIndexes is store.Indexes<SwapId, Swap> {
   fn add_keys(edit self, id: SwapId, swap: Swap) {
     @circle.add((swap.circle, swap.position))
     @giver.add((swap.from, swap.night))
+    @travels.add((id.0, swap.circle))
 
     // One copy can't be what was received in return for two.
     @in_return.add_unique((swap.in_return, id.1))

@@ -33,7 +33,8 @@ fn show_copy(
   database.read(request, state => {
     id = CopyId { sticker, serial }
     held = error.found(state.copies.get(id))
-    travels = state.swaps.all()
+    travels = state.swaps
+      .all_by(it => it.travels)
       .under(id)
       .page(wanted.from, wanted.limit, (_, swap) => views.swap(state, id, swap))
     CopyView {
