@@ -62,14 +62,14 @@ A list is `{"items": […], "next": …}`, and takes `?limit=` (up to 200) and `
 change as it's made.
 
 - For each copy that a collector gives up, they receive one that its offer asked for, and never a
-  sticker that they had.
+  sticker that they already have.
 - A pasted copy never moves or changes.
 - No copy is ever destroyed, and a new one only comes from a packet that its owner is opening.
 - No collector can change another's copy. The server's own jobs can only swap an offered copy, up to
   its offer's last night, or let the offer lapse, from that night on. What an offer wins is pasted if
   it asked for that, and otherwise arrives as a spare with no offer.
-- A copy's travels are true. Each move gets a record, each record has the giver, receiver and night
-  of a real move, and none ever changes. Nor do a copy's finder and date.
+- Each move of a copy gets a record, each record has the giver, receiver and night of a real move,
+  and none ever changes. Nor do a copy's finder and date.
 - A collector has at most one packet for each date. It's opened on that date, and never changes.
 - A page is awarded its set's bonus by the change that fills it, and never while it has a gap.
 - That bonus isn't paid before the next midnight, unless the exchange filled the page, and then it's
@@ -89,7 +89,8 @@ better wish by trading among themselves, leaving out stickers that their collect
 - They take the library's store on trust, and are about changes, so they say nothing of rows that
   were saved before a rule was added.
 - They show that a change keeps the rules if it finishes, and not that it runs or finishes. A panic,
-  a time limit or a full disk would still hold up the whole night, which is then tried again.
+  a time limit, a full disk or too little memory holds up the whole night, which is then tried again.
+- Dates and midnights are by the server's clock and zone. NOTES.md says what happens if those change.
 - The rules and the code share src/days.stet, and the lookup of a sticker's set. Those are only tested.
 - test/finished_pages.stet loads its sample data by `skip_proof`, which the server may not use.
 
@@ -98,11 +99,15 @@ sticker is in only one set.
 
 **Only tested:**
 
+- That a request does what its sender asked: an offer is saved with their wishes, and one that they
+  withdraw is gone. The proofs start from the offer that's saved.
 - That the search is given every standing offer, oldest first and with its wishes in order, and that
   every circle is saved. src/season.tests plays three fortnights through the API, and compares each
   night's swaps with the textbook method. It checks the albums, points and travels too.
 - That the exchange is held at midnight, that old offers do lapse, and that a bonus that's due is paid.
-- That valid requests are accepted, what the replies show, and the odds in a packet.
+- That a packet is drawn from its collector's seed and the sets in print, with the right odds.
+- That valid requests are accepted, and what the replies show. That includes showing travels and
+  offers oldest first, which src/days.tests tries with the clock set wrong.
 - That crashes, races and disk faults neither lose a packet, a swap or a bonus nor repeat one.
 
 A collector's seed is secret, since it would show their future packets. The compiler lets only
@@ -121,3 +126,9 @@ while the exchange runs, and it's allowed 60 seconds.
 The second also kills the server as soon as the exchange is over. All 50,000 bonuses were paid within
 a few seconds of the restart. It takes three minutes, so the gate runs the same night with pages of
 two, as test/finished_pages.stet.
+
+The slowest night that's been tried took about 10 seconds. Each collector won 30 stickers for one
+page, and still had a gap at its end.
+
+The exchange can't use the last quarter of the server's memory, which is the machine's or
+`STET_MEMORY`. So the 400 MB night fails in 512 MB and runs in 640 MB, and needs more as copies pile up.
