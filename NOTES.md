@@ -12,6 +12,22 @@ SPEC.md is a short brief, so these were decided here. The owner may want them ot
   one sticker, the oldest is traded first.
 - **Can a collector leave?** No. Deleting an account would destroy numbered copies, empty an album
   and leave holes in other people's travels.
+- **May one person have many accounts?** Nothing stops it, and one address can make 600 an hour. Each
+  gets a packet a day to trade to its maker, and 1,667 of them can keep the exchange full, so that
+  nobody else can add an offer. Invitations would stop that.
+- **Should an editor collect?** They may, though by taking the other sets out of print for a moment
+  they can choose which set their own packet comes from. Nobody can remove an editor, or change a
+  password.
+- **Should a collector's offers make room for each other?** They don't. If one wishes for a wren or a
+  rook and another just for a wren, the first may take the wren and leave the second with nothing,
+  though both could have been filled. Each offer gets its own best wish.
+- **What if TZ is changed, or the clock is wrong?** The game goes by the clock, and undoes nothing. A
+  date's midnight may come twice, and a copy can then move at each. A bonus that's due keeps the old
+  zone's midnight. A clock that's far ahead lapses every offer, and a page that's finished meanwhile
+  waits for that far date. The server could refuse to run after such a change.
+- **How long does a game last?** For ever, and every copy and swap stays in memory. Once too little is
+  free, the exchange fails and is tried again. Only the log says so: `/healthz` passes, and
+  `/morning` shows no swaps. Seasons that end, or history on disk, would bound it.
 
 ## Rules that must always hold
 
@@ -42,6 +58,7 @@ SPEC.md is a short brief, so these were decided here. The owner may want them ot
   the back of its sticker's queue. Pasting the copy withdraws it.
 - A copy moves at most once a night, and arrives without its old offer.
 - If the server is down at midnight, it holds one exchange when it starts, however many it missed.
+  Its swaps have that day's date, and a bonus that was waiting keeps the date that it was due.
 - A page that's finished by day is paid at the next midnight, and one that the exchange finishes is
   paid that night. Collectors with equal points share a rank.
 - Any collector can see every offer, every copy's owner and travels, and everyone's points.
