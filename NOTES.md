@@ -2,32 +2,7 @@
 
 ## Open questions about the spec
 
-SPEC.md is a short brief, so these were decided here. The owner may want them otherwise.
-
-- **Whose midnight?** The server's, which the setting TZ chooses. All collectors share it.
-- **What is a page bonus?** Points on a leaderboard. Extra stickers would break "one packet a day".
-- **May a collector wish for a sticker that they already have?** No. Otherwise two offers with the
-  same wish could both be filled, and cost two spares for one useful sticker.
-- **Who gets a sticker that several offers want?** Whoever is in its loop. Among several offers *of*
-  one sticker, the oldest is traded first.
-- **Can a collector leave?** No. Deleting an account would destroy numbered copies, empty an album
-  and leave holes in other people's travels.
-- **May one person have many accounts?** Nothing stops it, and one address can make 600 an hour. Each
-  gets a packet a day to trade to its maker, and 1,667 of them can keep the exchange full, so that
-  nobody else can add an offer. Invitations would stop that.
-- **Should an editor collect?** They may, though by taking the other sets out of print for a moment
-  they can choose which set their own packet comes from. Nobody can remove an editor, or change a
-  password.
-- **Should a collector's offers make room for each other?** They don't. If one wishes for a wren or a
-  rook and another just for a wren, the first may take the wren and leave the second with nothing,
-  though both could have been filled. Each offer gets its own best wish.
-- **What if TZ is changed, or the clock is wrong?** The game goes by the clock, and undoes nothing. A
-  date's midnight may come twice, and a copy can then move at each. A bonus that's due keeps the old
-  zone's midnight. A clock that's far ahead lapses every offer, and a page that's finished meanwhile
-  waits for that far date. The server could refuse to run after such a change.
-- **How long does a game last?** For ever, and every copy and swap stays in memory. Once too little is
-  free, the exchange fails and is tried again. Only the log says so: `/healthz` passes, and
-  `/morning` shows no swaps. Seasons that end, or history on disk, would bound it.
+None.
 
 ## Rules that must always hold
 
@@ -43,6 +18,7 @@ SPEC.md is a short brief, so these were decided here. The owner may want them ot
 
 ## Other rules that a user would notice
 
+- Midnight is the server's, which the setting TZ chooses. All collectors share it.
 - A set is one album page. It has 1 to 50 stickers, and there can be 500 sets. An id is 1 to 32
   lower-case letters, digits or hyphens, and no two stickers share one, even in different sets.
 - A set that's out of print can still be pasted, traded and finished.
@@ -52,6 +28,12 @@ SPEC.md is a short brief, so these were decided here. The owner may want them ot
 - A day's packet can't be opened on a later day. If no set is in print, asking doesn't use it up.
 - Any copy that isn't pasted is a spare, even a collector's only one.
 - An offer has 1 to 20 different wishes. A collector can have 30 offers, and the exchange 50,000.
+- An offer can't wish for a sticker that its collector already has.
+- A sticker that several offers want goes to whoever is in its loop. Among several offers *of* one
+  sticker, the oldest is traded first.
+- Each offer gets its own best wish, and a collector's offers don't make room for each other. If one
+  wishes for a wren or a rook and another just for a wren, the first may take the wren and leave the
+  second with nothing.
 - A wish is passed over on any night when its collector has that sticker, or has just won it with
   another offer.
 - An offer that isn't filled stays for 30 nights. Replacing it starts those again, and sends it to
@@ -59,7 +41,19 @@ SPEC.md is a short brief, so these were decided here. The owner may want them ot
 - A copy moves at most once a night, and arrives without its old offer.
 - If the server is down at midnight, it holds one exchange when it starts, however many it missed.
   Its swaps have that day's date, and a bonus that was waiting keeps the date that it was due.
+- A page's bonus is points on the leaderboard.
 - A page that's finished by day is paid at the next midnight, and one that the exchange finishes is
   paid that night. Collectors with equal points share a rank.
 - Any collector can see every offer, every copy's owner and travels, and everyone's points.
-- An editor can collect too.
+- An editor can collect too, though by taking the other sets out of print for a moment they can
+  choose which set their own packet comes from. Nobody can remove an editor, or change a password.
+- A collector can't leave, since their numbered copies are part of other people's travels.
+- Nothing stops one person from having many accounts, and one address can make 600 an hour. Each gets
+  a packet a day, and 1,667 of them can keep the exchange full, so that nobody else can add an offer.
+- If TZ is changed or the clock is wrong, the game goes by the clock, and undoes nothing. A date's
+  midnight may come twice, and a copy can then move at each. A bonus that's due keeps the old zone's
+  midnight. A clock that's far ahead lapses every offer, and a page that's finished meanwhile waits
+  for that far date.
+- A game lasts for ever, and every copy and swap stays in memory. Once too little is free, the
+  exchange fails and is tried again. Only the log says so: `/healthz` passes, and `/morning` shows no
+  swaps.
