@@ -2,19 +2,27 @@
 
 ## Open questions about the spec
 
-None.
+- **What does `doubles` show by day on a list's `last_night`?** Nothing. It's what the coming midnight
+  would offer, and the last night was the midnight that began that day.
+- **May a want list repeat itself without end?** Only the 64 KB limit on a request stops it, since
+  the 200 are counted once it's spelled out. It's kept as it was sent.
 
 ## Rules that must always hold
 
 1. I never give up a sticker without receiving one that I asked for.
 2. A sticker that I've pasted into my album never moves.
 3. The exchange leaves the number of copies of every sticker exactly as it was.
-4. Nobody but me can paste or offer my stickers, and only those that I offer are traded. The exchange
-   pastes what I win only if I asked it to, and leaves my offer as it is until its last night.
+4. Nobody but me can paste or offer my stickers, and only those that I offer, by hand or by my want
+   list, are traded. The exchange pastes what I win only if I asked it to, and leaves my offer as it
+   is until its last night.
 5. Everyone gets one packet a day, and asking again doesn't change what's in it.
 6. I get my best wish that's still available, and never a sticker that I already have.
 7. Every full page's bonus is paid, once and not before its midnight, and no other page's is.
 8. A copy's travels are true: who found it and when, and every hand that it has passed through.
+9. My want list never takes my last copy of a sticker, even if all my hand offers are filled that
+   night.
+10. My list gives up only doubles that it allows, each for one sticker that's on it and that I lacked.
+11. Only I can change my list, or see it.
 
 ## Other rules that a user would notice
 
@@ -28,9 +36,9 @@ None.
 - A day's packet can't be opened on a later day. If no set is in print, asking doesn't use it up.
 - Any copy that isn't pasted is a spare, even a collector's only one.
 - An offer has 1 to 20 different wishes. A collector can have 30 offers, and the exchange 50,000.
-- An offer can't wish for a sticker that its collector already has.
+- A hand offer can't wish for a sticker that its collector already has. A want list can.
 - A sticker that several offers want goes to whoever is in its loop. Among several offers *of* one
-  sticker, the oldest is traded first.
+  sticker, hand offers are traded first, oldest first, and then doubles, lowest serial first.
 - Each offer gets its own best wish, and a collector's offers don't make room for each other. If one
   wishes for a wren or a rook and another just for a wren, the first may take the wren and leave the
   second with nothing.
@@ -38,22 +46,28 @@ None.
   another offer.
 - An offer that isn't filled stays for 30 nights. Replacing it starts those again, and sends it to
   the back of its sticker's queue. Pasting the copy withdraws it.
+- A want list never causes a hand offer to be refused, and its doubles aren't shown as offers.
+- A double counts as on offer, and takes up a place, even if nothing that it may go for is on offer.
+- A hand offer whose last night passed while the server was down lapses at the next exchange. Until
+  that's over, its copy is still set aside and still takes one of its collector's 30 places.
+- A list's `last_night` goes by the clock at the latest save or new packet, even if it was set back.
 - A copy moves at most once a night, and arrives without its old offer.
 - If the server is down at midnight, it holds one exchange when it starts, however many it missed.
   Its swaps have that day's date, and a bonus that was waiting keeps the date that it was due.
 - A page's bonus is points on the leaderboard.
 - A page that's finished by day is paid at the next midnight, and one that the exchange finishes is
   paid that night. Collectors with equal points share a rank.
-- Any collector can see every offer, every copy's owner and travels, and everyone's points.
+- Any collector can see every hand offer, every copy's owner and travels, and everyone's points.
 - An editor can collect too, though by taking the other sets out of print for a moment they can
   choose which set their own packet comes from. Nobody can remove an editor, or change a password.
 - A collector can't leave, since their numbered copies are part of other people's travels.
 - Nothing stops one person from having many accounts, and one address can make 600 an hour. Each gets
-  a packet a day, and 1,667 of them can keep the exchange full, so that nobody else can add an offer.
+  a packet a day, and 1,667 of them can keep the exchange full, so that nobody else can add an offer
+  and every double waits.
 - If TZ is changed or the clock is wrong, the game goes by the clock, and undoes nothing. A date's
   midnight may come twice, and a copy can then move at each. A bonus that's due keeps the old zone's
-  midnight. A clock that's far ahead lapses every offer, and a page that's finished meanwhile waits
-  for that far date.
+  midnight. A clock that's far ahead lapses every hand offer, and a page that's finished meanwhile
+  waits for that far date.
 - A game lasts for ever, and every copy and swap stays in memory. Once too little is free, the
   exchange fails and is tried again. Only the log says so: `/healthz` passes, and `/morning` shows no
   swaps.
