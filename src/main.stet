@@ -22,6 +22,7 @@ import ./offers
 import ./packets
 import ./state { database, editor_role }
 import ./travels
+import ./wants
 
 fn add_routes(edit router: http.Router<Text>) {
   accounts.add_routes(edit router)
@@ -29,6 +30,7 @@ fn add_routes(edit router: http.Router<Text>) {
   packets.add_routes(edit router)
   album.add_routes(edit router)
   offers.add_routes(edit router)
+  wants.add_routes(edit router)
   travels.add_routes(edit router)
   bonuses.add_routes(edit router)
   morning.add_routes(edit router)

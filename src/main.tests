@@ -22,6 +22,7 @@ fn set_up_customer(name: Str) -> Customer {
   first = collector.post("/packet", "").int_at("stickers.0.serial")
   _ = collector.post("/copies/owl/{first}/paste", "")
   _ = offer(collector, "owl/{first + 1}", ["dodo", "moa"])
+  _ = collector.put("/wants", `{"wishes":["moa","set:gone"],"keep":["dodo"]}`)
 
   // The friend has pasted nothing yet, so the search can.
   friend = sign_up("{name}-friend")

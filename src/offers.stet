@@ -78,7 +78,7 @@ fn check_wishes(state: State, collector: Str, wishes: Wishes) {
   }
 
   for at, wish in wishes {
-    if state.sets.count_by(it => it.sticker, wish) == 0 {
+    if not state.is_published(wish) {
       fail error.bad_request("Wish {at + 1} isn't a sticker's id.", code: "unknown_sticker")
     }
 

@@ -8,7 +8,7 @@ pub State is saved_state.Stored {
 
   fn rules(before: State, after: State, edit tx: Tx) {
     // A new table won't compile until it's listed here. Give it a rule.
-    State { sets, collectors, copies, packets, swaps, awards } = after
+    State { sets, collectors, copies, packets, swaps, awards, wants } = after
     today = days.date_at(tx.now)
 
     // A page that gained a sticker would no longer be finished.
@@ -42,6 +42,10 @@ pub State is saved_state.Stored {
     opened_on_its_day = packets.all_changes(before.packets, ((_, date), _, _) => date == today)
     kept_own_day = tx.keeps_rule("a packet is opened on its own day", opened_on_its_day)
     proved require kept_own_day
+
+    lists_are_own = wants.all_changes(before.wants, (collector, _, _) => collector == tx.user_id)
+    kept_own_lists = tx.keeps_rule("only its collector changes a want list", lists_are_own)
+    proved require kept_own_lists
 
     // A copy's key has its sticker, so this fixes the number of copies of each.
     none_lost_or_forged = copies.all_changes(before.copies, (id, was, now) => match (was, now) {

@@ -105,6 +105,23 @@ pub const packet_size = 5
 
 pub type Packet = List<CopyId> where it.size == packet_size
 
+// ## Want lists
+
+// Different stickers, best first.
+pub type Ranking = List<Slug> where 1 <= it.size <= 200
+pub type Kept = List<Text> where it.size <= 200, "must have at most 200 stickers"
+
+// The stickers that a collector's doubles are offered for, every midnight up to `last_night`.
+pub data WantList {
+  // The wishes as they were sent, with spaces between. There can be thousands, if they repeat.
+  written: Text,
+  stickers: Ranking,  // those wishes, spelled out
+  keep: Kept = [],
+  trade_down: Bool = false,
+  paste_on_arrival: Bool = false,
+  last_night: Date,
+}
+
 // ## Swaps
 
 // One copy's move in a circle. `from` gave it to `to`, and got `in_return` from the next position.
@@ -157,6 +174,7 @@ pub type State {
   pub packets: store.Table<(Text, Date), Packet> = store.Table(),  // by collector and day
   pub swaps: store.Table<SwapId, Swap, store.InMemory, SwapIndexes> = store.Table(),
   pub awards: store.Table<AwardId, Award, store.InMemory, AwardIndexes> = store.Table(),
+  pub wants: store.Table<Text, WantList> = store.Table(),  // by collector
 }
 
 pub State is store.Tables
@@ -176,6 +194,10 @@ pub fn State.set_of(self, sticker: Str) -> (Text, StickerSet) {
 pub fn State.sticker(self, id: Str) -> (Text, Sticker) {
   (set_id, set) = @set_of(id)
   (set_id, set.stickers.first_where(sticker => sticker.id == id) else panic("the index is right"))
+}
+
+pub fn State.is_published(self, sticker: Str) -> Bool {
+  @sets.count_by(it => it.sticker, sticker) > 0
 }
 
 pub fn State.copies_printed(self, sticker: Str) -> Int {

@@ -72,6 +72,7 @@ fn sample() -> State {
   put_on_offer(edit state, wren(5), "owl", last: 1)
   put_on_offer(edit state, print_copy(edit state, "cy", march(1), "wren"), "owl")
   _ = print_copy(edit state, "cy", march(1), "owl")
+  state.wants.insert("ann", wanting("wren"))
   state.swaps.insert((owl(5), midnight() - 24h), swap_record("bo", "ann", wren(5)))
   state.awards.insert(("ann", "moths"), award(50))
   state.awards.insert(("ann", "bats"), award(50, day: 3))
@@ -120,6 +121,19 @@ test "a packet is opened on its own day" {
   date = each(Date.of(2027, 2, 28), march(3)) else panic("they're dates")
   expect broken_rule("ann", state => open_packet(edit state, "ann", date, "owl"))
     == "a packet is opened on its own day"
+}
+
+fn wanting(sticker: Slug) -> WantList {
+  WantList { written: sticker, stickers: [sticker], last_night: march(2) }
+}
+
+test "only its collector changes a want list" {
+  by = each("ann", "bo", "edna", "")
+  rule = if by == "ann" { "" } else { "only its collector changes a want list" }
+  expect broken_rule(by, state => state.wants.put("ann", wanting("rook"))) == rule
+  expect broken_rule(by, state => state.wants.remove("ann")) == rule
+  expect broken_rule(by, state => state.wants.put("dee", wanting("rook")))
+    == "only its collector changes a want list"
 }
 
 test "a copy comes from a packet, and is never destroyed" {
