@@ -8,6 +8,7 @@ import ./days
 import ./draw
 import ./state { CopyId, database, State, StickerCopy }
 import ./views { Card }
+import ./wants
 
 pub fn add_routes(edit router: http.Router<Text>) { router.write("POST /packet", open_todays) }
 
@@ -18,7 +19,10 @@ fn open_todays(caller: SignedIn<Text>, request: Request) -> Response {
   database.write(request, caller, (state, tx) => {
     today = days.date_at(tx.now)
     is_new = not state.packets.has((tx.user_id, today))
-    if is_new { open(edit state, tx.user_id, today) }
+    if is_new {
+      open(edit state, tx.user_id, today)
+      wants.keep_awake(edit state, tx.user_id, tx.now)
+    }
 
     packet = state.packets.get((tx.user_id, today)) else panic("it has been opened")
     view = PacketView { date: today, stickers: packet.map(id => views.card(state, id)) }

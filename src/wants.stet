@@ -101,3 +101,8 @@ fn remove(caller: SignedIn<Text>, request: Request) -> Response {
     http.empty(204)
   })
 }
+
+// Call this when a collector opens a new packet. It does nothing if they have no list.
+pub fn keep_awake(edit state: State, collector: Str, now: Moment) {
+  _ = state.wants.update(collector, list => list.last_night = days.date_after(now, nights_awake))
+}

@@ -1,6 +1,6 @@
-import server/scenarios { anonymous, kill, start }
+import server/scenarios { anonymous, day, kill, move_clock, start }
 import ./birds { holding, publish, want, with_birds }
-import ./scenes { editor, refusal, sign_up }
+import ./scenes { editor, log_in, refusal, sign_up }
 
 with scenarios
 
@@ -84,5 +84,25 @@ test "only its collector sees a list or removes it" {
     expect anonymous().get("/wants").status() == 401
     expect ann.get("/wants").body == saved.body
     expect ann.delete("/wants").status() == 204 and ann.get("/wants").status() == 404
+  })
+}
+
+test "a list's last night is 30 days after its collector last saved it or opened a new packet" {
+  with_birds(() => {
+    (ann, bob) = (sign_up("ann"), sign_up("bob"))
+    _ = want(ann, ["kakapo"])
+    move_clock(day * 2)
+    expect bob.post("/packet", "").status() == 201 and bob.get("/wants").status() == 404
+    expect want(ann, []).status() == 400
+    expect ann.get("/wants").text_at("last_night") == "2027-03-31"
+
+    expect ann.post("/packet", "").status() == 201
+    expect ann.get("/wants").text_at("last_night") == "2027-04-02"
+
+    move_clock(day * 40)
+    _ = editor().patch("/sets/birds", `{"in_print":false}`)
+    expect log_in("ann").post("/packet", "").status() == 409
+    expect log_in("ann").get("/wants").text_at("last_night") == "2027-04-02"
+    expect want(log_in("ann"), ["kakapo"]).text_at("last_night") == "2027-05-12"
   })
 }
