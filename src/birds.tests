@@ -88,3 +88,13 @@ fn find(name: Str, word: Str) {
 pub fn want(collector: TestClient, wishes: List<Text>) -> Reply {
   collector.put("/wants", json.object().put("wishes", wishes).finish())
 }
+
+// Lists the copies that the collector's want list would offer, as in "heron/2 owl/3".
+pub fn doubles_of(collector: TestClient) -> Text {
+  reply = collector.get("/wants")
+  List
+    .filled_by(reply.int_at("doubles.size"), i => {
+      "{reply.text_at("doubles.{i}.sticker")}/{reply.int_at("doubles.{i}.serial")}"
+    })
+    .join(" ")
+}

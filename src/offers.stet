@@ -9,7 +9,8 @@ import ./paging { Paged, paged, PageSize }
 import ./state { CopyId, database, Offer, State, StickerCopy, Wishes }
 import ./views { Card, OfferView }
 
-const max_offers_each = 30
+// A want list's doubles fill the places that are left.
+pub const max_offers_each = 30
 
 // A night's exchange is saved as one change, so this keeps it to a few seconds.
 pub const max_offers = 50_000

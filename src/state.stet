@@ -196,6 +196,8 @@ pub fn State.sticker(self, id: Str) -> (Text, Sticker) {
   (set_id, set.stickers.first_where(sticker => sticker.id == id) else panic("the index is right"))
 }
 
+pub fn State.rarity(self, sticker: Str) -> Rarity { @sticker(sticker).1.rarity }
+
 pub fn State.is_published(self, sticker: Str) -> Bool {
   @sets.count_by(it => it.sticker, sticker) > 0
 }
@@ -234,4 +236,13 @@ pub spec fn State.owns(self, collector: Str, sticker: Str) -> Bool {
   any id: CopyId {
     id.sticker == sticker and @copies.row(id) is some(held) and held.owner == collector
   }
+}
+
+// Sets aside the collector's copies of a sticker that are offered by hand. If two or more remain,
+// this returns the highest-numbered one that isn't pasted.
+pub fn State.double_of(self, collector: Str, sticker: Str) -> CopyId? {
+  rows = @copies.all_with_key(it => it.holder, (collector, sticker)).to_list()
+  (highest, _) = try rows.filter(((_, held)) => held.place is :loose).max_by(((id, _)) => id.serial)
+  has_another = rows.any(((id, held)) => id != highest and held.place is not :offered(_))
+  if has_another { highest } else { none }
 }

@@ -5,7 +5,9 @@ import time { Date }
 import server/http { Request, Response, SignedIn }
 import server/verbs { Verbs }
 import ./days
+import ./doubles
 import ./state { database, Kept, Ranking, Slug, State, WantList }
+import ./views { Card }
 
 // A list then rests, so that those of collectors who have stopped playing don't fill the exchange.
 const nights_awake = 30
@@ -23,21 +25,27 @@ data ListView is Json {
   paste_on_arrival: Bool,
   last_night: Date,
   missing: List<Slug>,
+  doubles: List<Card>,  // what the coming midnight would offer
 }
 
-fn view(state: State, collector: Str, list: WantList) -> ListView {
+fn view(state: State, collector: Str, list: WantList, now: Moment) -> ListView {
+  offered = doubles.of_list(state, collector, list, days.date_after(now, 1))
   ListView {
     wishes: list.written.words().map(wish => Text(wish)),
     keep: list.keep,
     trade_down: list.trade_down,
     paste_on_arrival: list.paste_on_arrival,
     last_night: list.last_night,
-    missing: list.stickers.filter(wish => not state.has_sticker(collector, wish)),
+    missing: doubles.missing(state, collector, list),
+    doubles: offered.map(id => views.card(state, id)),
   }
 }
 
 fn show(caller: SignedIn<Text>, request: Request) -> ListView {
-  database.read(request, state => view(state, caller.id, error.found(state.wants.get(caller.id))))
+  now = Clock.now()
+  database.read(request, state => {
+    view(state, caller.id, error.found(state.wants.get(caller.id)), now)
+  })
 }
 
 data NewList is Json {
@@ -63,7 +71,7 @@ fn save(caller: SignedIn<Text>, request: Request, new: NewList) -> Response {
     }
 
     state.wants.put(tx.user_id, list)
-    http.json_of(200, view(state, tx.user_id, list))
+    http.json_of(200, view(state, tx.user_id, list, tx.now))
   })
 }
 
