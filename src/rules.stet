@@ -68,8 +68,20 @@ pub State is saved_state.Stored {
     kept_pasted_stay = tx.keeps_rule("a pasted copy never moves", pasted_stay)
     proved require kept_pasted_stay
 
-    only_by_owner = copies.all_old_rows(before.copies, held => {
-      held.owner == tx.user_id or (tx.user_id == "" and held.place is :offered(_))
+    // Only a want list trades a copy that isn't offered by hand.
+    last_copies_stay = copies.all_changes(before.copies, (id, was, now) => match was {
+      some(held) if held.place is :loose and now?.owner != held.owner =>
+        after.has_sticker(held.owner, id.sticker)
+      else => true
+    })
+
+    kept_last_copies = tx.keeps_rule("a list never takes a last copy", last_copies_stay)
+    proved require kept_last_copies
+
+    only_by_owner = copies.all_changes(before.copies, (id, was, _) => match was {
+      none => true
+      some(held) =>
+        held.owner == tx.user_id or (tx.user_id == "" and is_on_offer(before, id, held, today))
     })
 
     kept_by_owner =
@@ -203,27 +215,54 @@ pub State is saved_state.Stored {
   }
 }
 
+// A copy is offered by hand, or as a double that its owner's list doesn't keep, until that rests.
+fn is_on_offer(before: State, id: CopyId, held: StickerCopy, night: Date) -> Bool {
+  if held.place is :offered(_) { return true }
+  is_allowed = before.wants.read(
+    held.owner,
+    list => night <= list.last_night and not list.keep.has(id.sticker),
+  )
+  is_allowed == true and before.double_of(held.owner, id.sticker) == id
+}
+
+// A double goes for a sticker that's on its list, and is at least as rare unless that trades down.
+fn was_asked_for(before: State, id: CopyId, given: StickerCopy, sticker: Str) -> Bool {
+  if given.place is :offered(offer) { return offer.wishes.any(wish => wish == sticker) }
+  is_allowed = before.wants.read(given.owner, list => {
+    list.stickers.any(wish => wish == sticker)
+      and (list.trade_down or before.rarity(sticker).weight <= before.rarity(id.sticker).weight)
+  })
+
+  is_allowed == true
+}
+
 // Returns whether the owner of a copy that was `given` has just received one that they wished for.
 fn is_repaid(before: State, after: State, id: SwapId, given: StickerCopy) -> Bool {
-  :offered(offer) = given.place else return false
   swap = after.swaps.get(id) else return false
-  offer.wishes.any(wish => wish == swap.in_return.sticker)
+  was_asked_for(before, id.0, given, swap.in_return.sticker)
     and before.copies.get(swap.in_return) is some(was)
     and was.owner != given.owner
     and after.copies.get(swap.in_return)?.owner == given.owner
 }
 
-// An offer can be filled up to its last night, and from that night on it can lapse.
+// An offer can be filled up to its last night, and from that night on it can lapse. A double can
+// only be swapped.
 fn follows_offer(was: StickerCopy, now: StickerCopy, night: Date) -> Bool {
-  :offered(offer) = was.place else return false
+  :offered(offer) = was.place else return now.owner != was.owner
   if now.owner != was.owner { return night <= offer.last_night }
   now.place is :loose and offer.last_night <= night
 }
 
 fn has_arrived_as_asked(before: State, after: State, given: CopyId, received: CopyId) -> Bool {
-  some(:offered(offer)) = before.copies.get(given)?.place else return false
+  held = before.copies.get(given) else return false
   arrived = after.copies.get(received) else return false
-  if offer.paste_on_arrival { arrived.place is :pasted } else { arrived.place is :loose }
+  pastes = if held.place is :offered(offer) {
+    offer.paste_on_arrival
+  } else {
+    before.wants.read(held.owner, list => list.paste_on_arrival) else return false
+  }
+
+  if pastes { arrived.place is :pasted } else { arrived.place is :loose }
 }
 
 fn has_moved(before: State, after: State, moved: CopyId, swap: Swap) -> Bool {

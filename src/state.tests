@@ -81,7 +81,10 @@ fn sample() -> State {
 
 // Returns the rule that refuses this edit of the sample, or "" if it's allowed. Edna is an editor.
 fn broken_rule(user_id: Str, make_edit: fn(edit State)) -> Text {
-  before = sample()
+  broken_rule_in(sample(), user_id, make_edit)
+}
+
+fn broken_rule_in(before: State, user_id: Str, make_edit: fn(edit State)) -> Text {
   role = if user_id == "edna" { editor_role } else { 0 }
   var after = copy before, tx = saved_state.fake_tx(user_id, midnight(), role)
   make_edit(edit after)
@@ -216,6 +219,75 @@ test "nobody receives a sticker that they had" {
     give(edit state, owl(2), "cy", in_return: wren(6))
     give(edit state, wren(6), "ann", in_return: owl(2), position: 1)
   }) == "nobody receives a sticker that they had"
+}
+
+// Returns the rule that refuses a trade of one of Ann's owls for Bo's second wren, once the sample
+// has been prepared. Her list asks for a wren, and has its last night tonight.
+fn broken_by_double(serial: Int, prepare: fn(edit State)) -> Text {
+  var evening = sample()
+  prepare(edit evening)
+  broken_rule_in(evening, "", state => trade(edit state, owl(serial), wren(2)))
+}
+
+fn change_list(edit state: State, change: fn(edit WantList)) {
+  expect state.wants.update("ann", list => change(edit list))
+}
+
+test "a list only offers a double, which it doesn't keep, until it rests" {
+  rule = "only its owner changes a copy, or the exchange if it's offered"
+  expect broken_by_double(5, _ => {}) == ""
+  expect broken_by_double(4, _ => {}) == rule
+  expect broken_by_double(5, state => state.wants.remove("ann")) == rule
+  expect broken_by_double(5, state => change_list(edit state, list => list.keep = ["owl"])) == rule
+  expect broken_by_double(5, state => change_list(edit state, list => list.last_night = march(1)))
+    == rule
+
+  // All her other owls are offered by hand.
+  expect broken_by_double(5, state => {
+    for serial in 1..=4 { put_on_offer(edit state, owl(serial), "wren") }
+  }) == rule
+
+  expect broken_rule("bo", state => trade(edit state, owl(5), wren(2))) == rule
+  expect broken_rule("", state => put_on_offer(edit state, owl(5), "wren"))
+    == "a job only swaps an offered copy, or lets its offer lapse"
+}
+
+test "a list never takes a last copy" {
+  var evening = sample()
+  for serial in [1, 3, 4] { evening.copies.remove(owl(serial)) }
+
+  // Her only other owl goes to Cy, by her hand offer.
+  expect broken_rule_in(evening, "", state => {
+    trade(edit state, owl(5), wren(2))
+    give(edit state, owl(2), "cy", in_return: wren(6))
+  }) == "a list never takes a last copy"
+}
+
+test "a double goes for a listed sticker, which is as rare unless the list trades down" {
+  rule = "nobody gives up a copy without receiving one that they asked for"
+  expect broken_by_double(5, state => state.wants.put("ann", wanting("rook"))) == rule
+
+  (rare_one, trades_down) = (each(0, 1), each(false, true))
+  expect broken_by_double(5, state => {
+    expect state.sets.update("birds", set => set.stickers[rare_one].rarity = :rare)
+    change_list(edit state, list => list.trade_down = trades_down)
+  }) == if rare_one == 0 and not trades_down { rule } else { "" }
+}
+
+test "what a double wins is pasted if its list asked, and is otherwise loose" {
+  (has_asked, is_pasted) = (each(false, true), each(false, true))
+  var evening = sample()
+  change_list(edit evening, list => list.paste_on_arrival = has_asked)
+  evening.awards.insert(("ann", "birds"), award(100))
+  expect broken_rule_in(evening, "", state => {
+    trade(edit state, owl(5), wren(2))
+    if is_pasted { set_place(edit state, wren(2), :pasted) }
+  })
+    == if is_pasted == has_asked {
+      ""
+    } else {
+      "what an offer wins is pasted if it asked, and is otherwise loose"
+    }
 }
 
 test "one copy can't repay two" {
