@@ -1,7 +1,7 @@
 // Which copies a want list offers. That's worked out afresh each time, and none of it is saved.
 import time { Date }
 import ./offers { max_offers_each }
-import ./state { CopyId, Rarity, Slug, State, WantList }
+import ./state { CopyId, max_wishes, Rarity, Slug, State, WantList }
 
 // Returns the listed stickers that the collector lacks, best first.
 pub fn missing(state: State, collector: Str, list: WantList) -> List<Slug> {
@@ -29,4 +29,47 @@ pub fn of_list(state: State, collector: Str, list: WantList, night: Date) -> Lis
 
   places = max_offers_each - state.copies.count_by(it => it.offered_by, collector)
   found.sorted().first_items(places).map(((_, id)) => id)
+}
+
+// A copy that a list puts into the night's exchange.
+pub data Double { id: CopyId, wishes: List<Slug>, paste_on_arrival: Bool }
+
+// Returns every list's doubles, with each sticker's lowest serial first. `by_hand` has the copies
+// that are offered by hand that night.
+pub fn for_night(state: State, night: Date, by_hand: [CopyId]) -> List<Double> {
+  var ids = Set<CopyId>()
+  for row in state.wants.all() { ids.extend(of_list(state, row.key(), row.value(), night)) }
+  if ids.is_empty() { return [] }
+
+  stickers = Set.of(by_hand.map(id => id.sticker) + ids.map(id => id.sticker))
+  on_offer = Map.of(stickers.keys(), sticker => (sticker, state.rarity(sticker)))
+  ids.keys().sorted().map(id => with_wishes(state, id, on_offer))
+}
+
+// A double wishes for the first few missing stickers that it may go for and that are on offer.
+fn with_wishes(state: State, id: CopyId, on_offer: Map<Text, Rarity>) -> Double {
+  owner = state.copies.get(id)?.owner else panic("a double is a copy")
+  list = state.wants.get(owner) else panic("its owner's list offered it")
+  given = state.rarity(id.sticker)
+  var wishes = List<Slug>()
+  for wish in list.stickers {
+    wanted = on_offer.get(wish) else continue
+    if may_go_for(list, given, wanted) and not state.has_sticker(owner, wish) { wishes.push(wish) }
+    if wishes.size == max_wishes { break }
+  }
+
+  Double { id, wishes, paste_on_arrival: list.paste_on_arrival }
+}
+
+// The copy is a double that its collector's list doesn't keep, and the list isn't resting.
+pub spec fn is_offered(state: State, collector: Str, id: CopyId, night: Date) -> Bool {
+  list = state.wants.row(collector) else return false
+  night <= list.last_night and not list.keep.has(id.sticker) and state.is_double(collector, id)
+}
+
+// The collector's list lets this copy go for that sticker.
+pub spec fn is_allowed(state: State, collector: Str, id: CopyId, sticker: Str) -> Bool {
+  list = state.wants.row(collector) else return false
+  list.stickers.any(wish => wish == sticker)
+    and (list.trade_down or state.rarity(sticker).weight <= state.rarity(id.sticker).weight)
 }

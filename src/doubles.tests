@@ -1,6 +1,6 @@
-import server/scenarios { day, move_clock }
+import server/scenarios { checkpoint, day, move_clock, stored_rows, wait }
 import ./birds { doubles_of, holding, publish, want, with_birds }
-import ./scenes { log_in, offer }
+import ./scenes { editor, log_in, offer, pass_midnight, spares }
 
 with scenarios
 
@@ -68,5 +68,156 @@ test "a list shows no doubles once its last night has passed" {
       move_clock(day)
       expect doubles_of(log_in("ann")) == ""
     }
+  })
+}
+
+test "doubles and hand offers meet in one circle, once, whatever fails" {
+  with_birds(() => {
+    ann = holding("ann", "owl/1/pasted owl/2")
+    (bob, cy) = (holding("bob", "wren/1 wren/2"), holding("cy", "rook/1"))
+    _ = ann.put("/wants", `{"wishes":["wren"],"paste_on_arrival":true}`)
+    _ = want(bob, ["rook"])
+    _ = offer(cy, "rook/1", ["owl"])
+    simulate(pass_midnight)
+    wait(2m)
+    expect stored_rows("swaps").size == 3
+    expect spares(ann) == "" and ann.get("/album/birds").int_at("slots.1.serial") == 2
+    expect spares(bob) == "rook/1 wren/1" and spares(cy) == "owl/2"
+    for lister in [ann, bob] { expect lister.get("/wants").json_at("missing") == "[]" }
+
+    morning = ann.get("/morning")
+    expect morning.text_at("swaps.0.to") == "cy"
+      and morning.text_at("swaps.0.got.sticker") == "wren"
+    expect cy.get("/circles/{morning.text_at("swaps.0.circle")}").int_at("items.size") == 3
+    expect cy.get("/copies/wren/2").text_at("travels.items.0.from") == "bob"
+  })
+}
+
+test "a list leaves a last copy, even when a hand offer takes the other" {
+  with_birds(() => {
+    (ann, bob, cy) =
+      (holding("ann", "owl/1 owl/2"), holding("bob", "wren/1"), holding("cy", "rook/1"))
+    _ = offer(ann, "owl/1", ["wren"])
+    _ = want(ann, ["rook"])
+    _ = offer(bob, "wren/1", ["owl"])
+    _ = offer(cy, "rook/1", ["owl"])
+    expect doubles_of(ann) == ""
+    for _ in 0..2 {
+      pass_midnight()
+      expect spares(ann) == "owl/2 wren/1" and spares(bob) == "owl/1" and spares(cy) == "rook/1"
+    }
+  })
+}
+
+test "a double only goes for a commoner sticker if its list trades down" {
+  with_birds(() => {
+    (ann, bob) = (holding("ann", "nightjar/1/pasted nightjar/2"), holding("bob", "wren/1"))
+    _ = want(ann, ["wren", "kakapo"])
+    _ = offer(bob, "wren/1", ["nightjar"])
+    expect doubles_of(ann) == "nightjar/2"
+    pass_midnight()
+    expect stored_rows("swaps").is_empty()
+
+    _ = ann.put("/wants", `{"wishes":["wren","kakapo"],"trade_down":true}`)
+    pass_midnight()
+    expect spares(ann) == "wren/1" and spares(bob) == "nightjar/2"
+  })
+}
+
+test "of one sticker, hand offers go first, and then the double with the lowest serial" {
+  with_birds(() => {
+    (ann, bob) = (holding("ann", "owl/1/pasted owl/5"), holding("bob", "owl/2/pasted owl/4"))
+    (cy, dee) = (holding("cy", "owl/6"), holding("dee", "wren/1"))
+    for lister in [ann, bob] { _ = want(lister, ["wren"]) }
+    cy_offers = each(true, false)
+    if cy_offers { _ = offer(cy, "owl/6", ["wren"]) }
+    _ = offer(dee, "wren/1", ["owl"])
+    pass_midnight()
+    expect dee.get("/copies/wren/1").text_at("owner") == if cy_offers { "cy" } else { "bob" }
+    expect spares(dee) == if cy_offers { "owl/6" } else { "owl/4" }
+  })
+}
+
+test "wishes that nobody offers are skipped, and one wish costs only one double" {
+  with_birds(() => {
+    ann = holding("ann", "owl/1/pasted owl/2 rook/1/pasted rook/2")
+    (bob, cy) = (holding("bob", "wren/1"), holding("cy", "wren/2"))
+    _ = want(ann, publish("moth", 24) + ["wren"])
+    _ = offer(bob, "wren/1", ["owl", "rook"])
+    _ = offer(cy, "wren/2", ["owl", "rook"])
+    pass_midnight()
+    expect spares(ann) == "rook/2 wren/1" and spares(bob) == "owl/2"
+    expect ann.get("/offers").int_at("items.size") == 1
+    expect ann.get("/offers").text_at("items.0.owner") == "cy"
+  })
+}
+
+test "a double has 20 wishes, which other lists' doubles count toward" {
+  with_birds(() => {
+    count = each(19, 20)
+    moths = publish("moth", count)
+    _ = want(holding("cy", moths.map(moth => "{moth}/1 {moth}/2").join(" ")), ["kakapo"])
+    (ann, bob) = (holding("ann", "owl/1/pasted owl/2"), holding("bob", "wren/1"))
+    _ = want(ann, ["owl", "set:moth", "wren"])
+    _ = offer(bob, "wren/1", ["owl"])
+    pass_midnight()
+    expect spares(ann) == if count == 19 { "wren/1" } else { "owl/2" }
+  })
+}
+
+test "a list trades on its last night, and then rests until a packet is opened" {
+  with_birds(() => {
+    _ = holding("bob", "wren/1")
+    _ = want(holding("ann", "owl/1/pasted owl/2"), ["wren"])
+    is_in_time = each(true, false)
+    move_clock(day * if is_in_time { 29 } else { 30 })
+    wait(1m)
+    _ = offer(log_in("bob"), "wren/1", ["owl"])
+    pass_midnight()
+    expect spares(log_in("ann")) == if is_in_time { "wren/1" } else { "owl/2" }
+    if is_in_time { return }
+
+    // On 5 April, she opens a packet of five moths, which Bob doesn't want.
+    for _ in 0..4 { pass_midnight() }
+    ann = log_in("ann")
+    _ = editor().patch("/sets/birds", `{"in_print":false}`)
+    _ = publish("moth", 1)
+    expect ann.post("/packet", "").text_at("date") == "2027-04-05"
+      and spares(log_in("bob")) == "wren/1"
+    expect ann.get("/wants").text_at("last_night") == "2027-05-05"
+    expect doubles_of(ann) == "moth-0/5 owl/2"
+    pass_midnight()
+    expect spares(log_in("bob")) == "owl/2"
+  })
+}
+
+test "what a double wins can finish a page by morning" {
+  with_birds(() => {
+    _ = publish("moth", 1)
+    (ann, bob) = (holding("ann", "owl/1 owl/2"), holding("bob", "moth-0/1 moth-0/2"))
+    _ = ann.put("/wants", `{"wishes":["set:moth"],"paste_on_arrival":true}`)
+    _ = want(bob, ["set:birds"])
+    pass_midnight()
+    expect ann.get("/morning").json_at("bonuses") == `[{"set":"moth","points":100}]`
+  })
+}
+
+test "a list that's removed as the exchange is held either trades first or doesn't trade" {
+  with_birds(() => {
+    (ann, bob) = (holding("ann", "owl/1 owl/2"), holding("bob", "wren/1 wren/2"))
+    _ = (want(ann, ["wren"]), want(bob, ["owl"]))
+    move_clock(24h - Duration.from_ms(checkpoint().at % 86_400_000) - 5s)
+    lead = each(-2s, -1ms, 0ms, 20ms, 2s)
+    had = simulate(only: [], () => {
+      wait(5s + lead)
+      expect ann.delete("/wants").status() == 204
+      spares(ann)
+    })
+
+    wait(5s)
+    expect spares(ann) == had
+    expect (had, spares(bob)) is ("owl/1 owl/2", "wren/1 wren/2") | ("owl/1 wren/2", "owl/2 wren/1")
+    if lead == -2s { expect had == "owl/1 owl/2" }
+    if lead == 2s { expect had == "owl/1 wren/2" }
   })
 }

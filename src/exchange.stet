@@ -8,15 +8,16 @@ import server/saved_state { Tx }
 import ./bonuses
 import ./circles { Bid }
 import ./days
-import ./state { AwardId, CopyId, database, Offer, State, StickerCopy, StickerSet, Swap, SwapId }
+import ./doubles
+import ./state { AwardId, CopyId, database, Slug, State, StickerCopy, StickerSet, Swap, SwapId }
 
 // If the server is down at midnight, the exchange is held when it next starts.
 pub fn schedule(edit router: http.Router<Text>) {
   router.background(() => jobs.daily(database, "exchange", days.game_zone(), hold))
 }
 
-// A copy that's in tonight's exchange, as it was in the evening.
-data Lot { id: CopyId, held: StickerCopy, offer: Offer }
+// A copy that's in tonight's exchange, as it was in the evening. It's a hand offer or a double.
+data Lot { id: CopyId, held: StickerCopy, wishes: List<Slug>, paste_on_arrival: Bool }
 
 pub fn hold(edit state: State, edit tx: Tx) {
   (evening, night) = (copy state, days.date_at(tx.now))
@@ -69,9 +70,24 @@ fn settle_offers(edit state: State, edit tx: Tx, lots: [Lot], night: Date) {
   tx.log_after_commit("exchange: offers={lots.size} swapped={swaps} circles={found.size}")
 }
 
-// Returns tonight's offers, with each sticker's oldest first. The market has older ones too, if the
-// server was down on their last night.
+// Returns tonight's offers, in the order that each sticker's are traded.
 fn lots_for(state: State, night: Date) -> List<Lot> {
+  claim are_lots(state, result, night)
+
+  by_hand = hand_offers(state, night)
+  by_list = doubles.for_night(state, night, by_hand.map(lot => lot.id)).map(double => Lot {
+    id: double.id,
+    held: state.copies.get(double.id) else panic("a double is a copy"),
+    wishes: double.wishes,
+    paste_on_arrival: double.paste_on_arrival,
+  })
+
+  by_hand + by_list
+}
+
+// Returns tonight's hand offers, with each sticker's oldest first. The market has older ones too,
+// if the server was down on their last night.
+fn hand_offers(state: State, night: Date) -> List<Lot> {
   claim are_lots(state, result, night)
 
   // The Map keeps the index's order, and shows the proof that no copy comes twice.
@@ -81,7 +97,7 @@ fn lots_for(state: State, night: Date) -> List<Lot> {
     invariant every lot in lots { not _rest.has(lot.id) }
 
     if held.place is :offered(offer) and night <= offer.last_night {
-      lots.push(Lot { id, held, offer })
+      lots.push(Lot { id, held, wishes: offer.wishes, paste_on_arrival: offer.paste_on_arrival })
     }
   }
 
@@ -94,7 +110,7 @@ fn bid_for(state: State, lot: Lot) -> Bid {
   claim result.collector == lot.held.owner and result.sticker == lot.id.sticker
   claim every wish in result.wishes { would_take(state, lot, wish) }
 
-  wishes = lot.offer.wishes.filter(wish => not state.has_sticker(lot.held.owner, wish))
+  wishes = lot.wishes.filter(wish => not state.has_sticker(lot.held.owner, wish))
   Bid { collector: lot.held.owner, sticker: lot.id.sticker, wishes }
 }
 
@@ -123,7 +139,7 @@ fn swap_around(
     state.copies.put(lot.id, StickerCopy {
       ..lot.held,
       owner: to,
-      place: if receiver.offer.paste_on_arrival { :pasted } else { :loose },
+      place: if receiver.paste_on_arrival { :pasted } else { :loose },
     })
 
     in_return = lots[next(position, lots.size)].id

@@ -8,13 +8,30 @@ spec fn has_same_copies(before: State, after: State) -> Bool {
   }
 }
 
+// The copy is offered tonight, by hand or by its owner's list.
+spec fn is_on_offer(evening: State, id: CopyId, held: StickerCopy, night: Date) -> Bool {
+  if held.place is :offered(offer) { return night <= offer.last_night }
+  doubles.is_offered(evening, held.owner, id, night)
+}
+
+// The copy's offer, or else its owner's list, would take this sticker for it.
+spec fn asks_for(evening: State, id: CopyId, held: StickerCopy, sticker: Str) -> Bool {
+  if held.place is :offered(offer) { return offer.wishes.any(wish => wish == sticker) }
+  doubles.is_allowed(evening, held.owner, id, sticker)
+}
+
+spec fn pastes_on_arrival(evening: State, held: StickerCopy) -> Bool {
+  if held.place is :offered(offer) { return offer.paste_on_arrival }
+  evening.wants.row(held.owner) is some(list) and list.paste_on_arrival
+}
+
 // Each lot is a different copy, whose offer stands tonight.
 spec fn are_lots(evening: State, lots: [Lot], night: Date) -> Bool {
   (every lot in lots {
     identical(evening.copies.row(lot.id), some(lot.held))
-      and lot.held.place is :offered(offer)
-      and identical(offer, lot.offer)
-      and night <= lot.offer.last_night
+      and is_on_offer(evening, lot.id, lot.held, night)
+      and lot.paste_on_arrival == pastes_on_arrival(evening, lot.held)
+      and every wish in lot.wishes { asks_for(evening, lot.id, lot.held, wish) }
   })
     and every j in 0..lots.size {
       every i in 0..j { lots[i].id != lots[j].id }
@@ -22,7 +39,7 @@ spec fn are_lots(evening: State, lots: [Lot], night: Date) -> Bool {
 }
 
 spec fn would_take(evening: State, lot: Lot, sticker: Str) -> Bool {
-  lot.offer.wishes.any(wish => wish == sticker) and not evening.owns(lot.held.owner, sticker)
+  lot.wishes.any(wish => wish == sticker) and not evening.owns(lot.held.owner, sticker)
 }
 
 spec fn is_fair_circle(evening: State, lots: [Lot]) -> Bool {
@@ -61,7 +78,7 @@ spec fn is_passed_on(
   moved = StickerCopy {
     ..lot.held,
     owner: to,
-    place: if receiver.offer.paste_on_arrival { :pasted } else { :loose },
+    place: if receiver.paste_on_arrival { :pasted } else { :loose },
   }
 
   swap = Swap { night, circle, position: at, from, to, in_return: lots[next(at, lots.size)].id }
@@ -72,19 +89,19 @@ spec fn is_passed_on(
 // The copy has changed hands as its offer asked, its owner has been repaid, and the record is true.
 spec fn is_traded(evening: State, state: State, id: CopyId, now: Moment, night: Date) -> Bool {
   held = evening.copies.row(id) else return false
-  :offered(offer) = held.place else return false
   moved = state.copies.row(id) else return false
   swap = state.swaps.row((id, now)) else return false
   wanted = evening.copies.row(swap.in_return) else return false
   received = state.copies.row(swap.in_return) else return false
   following = state.swaps.row((swap.in_return, now)) else return false
 
-  has_moved =
-    moved.owner != held.owner and moved.place is not :offered(_) and night <= offer.last_night
-  is_repaid = offer.wishes.any(wish => wish == swap.in_return.sticker)
+  has_moved = moved.owner != held.owner
+    and moved.place is not :offered(_)
+    and is_on_offer(evening, id, held, night)
+  is_repaid = asks_for(evening, id, held, swap.in_return.sticker)
     and wanted.owner != held.owner
     and received.owner == held.owner
-  is_placed = if offer.paste_on_arrival {
+  is_placed = if pastes_on_arrival(evening, held) {
     received.place is :pasted
   } else {
     received.place is :loose

@@ -61,7 +61,8 @@ pub data CopyId { sticker: Text, serial: Int }
 pub CopyId is Ordered
 
 // The stickers that would do in return for a spare, best first.
-pub type Wishes = List<Slug> where 1 <= it.size <= 20, "must have 1 to 20 stickers"
+pub type Wishes = List<Slug> where 1 <= it.size <= max_wishes, "must have 1 to 20 stickers"
+pub const max_wishes = 20
 
 pub data Offer {
   id: Text,  // Later offers have greater ids.
@@ -241,8 +242,32 @@ pub spec fn State.owns(self, collector: Str, sticker: Str) -> Bool {
 // Sets aside the collector's copies of a sticker that are offered by hand. If two or more remain,
 // this returns the highest-numbered one that isn't pasted.
 pub fn State.double_of(self, collector: Str, sticker: Str) -> CopyId? {
+  claim every id: CopyId {
+    (result == id) == (id.sticker == sticker and @is_double(collector, id))
+  }
+
   rows = @copies.all_with_key(it => it.holder, (collector, sticker)).to_list()
   (highest, _) = try rows.filter(((_, held)) => held.place is :loose).max_by(((id, _)) => id.serial)
   has_another = rows.any(((id, held)) => id != highest and held.place is not :offered(_))
   if has_another { highest } else { none }
+}
+
+pub spec fn State.is_double(self, collector: Str, id: CopyId) -> Bool {
+  @place_of(collector, id) is some(:loose)
+    and (any other: CopyId {
+      other != id
+        and other.sticker == id.sticker
+        and @place_of(collector, other) is some(:loose | :pasted)
+    })
+    and every other: CopyId {
+      if other.sticker == id.sticker and @place_of(collector, other) is some(:loose) {
+        other.serial <= id.serial
+      }
+    }
+}
+
+// This is none unless the copy is the collector's.
+pub spec fn State.place_of(self, collector: Str, id: CopyId) -> Place? {
+  held = try @copies.row(id)
+  if held.owner == collector { held.place } else { none }
 }
