@@ -34,16 +34,26 @@ pub fn of_list(state: State, collector: Str, list: WantList, night: Date) -> Lis
 // A copy that a list puts into the night's exchange.
 pub data Double { id: CopyId, wishes: List<Slug>, paste_on_arrival: Bool }
 
-// Returns every list's doubles, with each sticker's lowest serial first. `by_hand` has the copies
-// that are offered by hand that night.
-pub fn for_night(state: State, night: Date, by_hand: [CopyId]) -> List<Double> {
-  var ids = Set<CopyId>()
-  for row in state.wants.all() { ids.extend(of_list(state, row.key(), row.value(), night)) }
+// Returns the night's doubles, with each sticker's lowest serial first. They fill the places in the
+// exchange that the copies offered `by_hand` leave.
+pub fn for_night(state: State, night: Date, by_hand: [CopyId], places: Int) -> List<Double> {
+  ids = admitted(state, night, places - by_hand.size)
   if ids.is_empty() { return [] }
 
   stickers = Set.of(by_hand.map(id => id.sticker) + ids.map(id => id.sticker))
   on_offer = Map.of(stickers.keys(), sticker => (sticker, state.rarity(sticker)))
   ids.keys().sorted().map(id => with_wishes(state, id, on_offer))
+}
+
+// The lists take turns, so that each gets its first double in before any gets its second. Within a
+// turn, doubles go by sticker and serial.
+fn admitted(state: State, night: Date, room: Int) -> Set<CopyId> {
+  var queue = List<(Int, CopyId)>()
+  for row in state.wants.all() {
+    for turn, id in of_list(state, row.key(), row.value(), night) { queue.push((turn, id)) }
+  }
+
+  Set.of(queue.sorted().first_items(room).map(((_, id)) => id))
 }
 
 // A double wishes for the first few missing stickers that it may go for and that are on offer.

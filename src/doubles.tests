@@ -1,6 +1,7 @@
 import server/scenarios { checkpoint, day, move_clock, stored_rows, wait }
 import ./birds { doubles_of, holding, publish, want, with_birds }
 import ./scenes { editor, log_in, offer, pass_midnight, spares }
+import ./state { Sticker, StickerCopy, StickerSet }
 
 with scenarios
 
@@ -220,4 +221,38 @@ test "a list that's removed as the exchange is held either trades first or doesn
     if lead == -2s { expect had == "owl/1 owl/2" }
     if lead == 2s { expect had == "owl/1 wren/2" }
   })
+}
+
+// Ann has doubles of a bat, a cod and a doe, and Bob of a bat and an eel. Each lists them all.
+fn two_lists(night: Date) -> State {
+  var state = State {}
+  ids: List<Slug> = ["ant", "bat", "cod", "doe", "eel"]
+  stickers = ids.map(id => Sticker { id, name: id, rarity: :common })
+  state.sets.insert("zoo", StickerSet { title: "Zoo", bonus: 1, stickers })
+  for (owner, held) in [("bob", "bat eel"), ("ann", "bat cod doe")] {
+    state.wants.insert(owner, WantList { written: "set:zoo", stickers: ids, last_night: night })
+    for sticker in "{held} {held}".words() {
+      id = CopyId { sticker, serial: state.copies_printed(sticker) + 1 }
+      state.copies.insert(id, StickerCopy { owner, finder: owner, found_on: night })
+    }
+  }
+
+  state
+}
+
+test "when the exchange is full, lists take turns, and a double that waits isn't wished for" {
+  night = Date.of(2027, 3, 2) else panic("it's a date")
+  expected = [
+    "",
+    "bat/2:ant",
+    "bat/2:ant bat/4:ant",
+    "bat/2:ant,cod bat/4:ant cod/2:ant",
+    "bat/2:ant,cod bat/4:ant,eel cod/2:ant,eel eel/2:ant,cod",
+    "bat/2:ant,cod,doe bat/4:ant,eel cod/2:ant,eel doe/2:ant,eel eel/2:ant,cod,doe",
+  ]
+
+  room = each(0..=6)
+  found = for_night(two_lists(night), night, [CopyId { sticker: "ant", serial: 1 }], 1 + room)
+  expect found.map(it => "{it.id.sticker}/{it.id.serial}:{it.wishes.join(",")}").join(" ")
+    == expected[min(room, 5)]
 }

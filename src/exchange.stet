@@ -9,6 +9,7 @@ import ./bonuses
 import ./circles { Bid }
 import ./days
 import ./doubles
+import ./offers { max_offers }
 import ./state { AwardId, CopyId, database, Slug, State, StickerCopy, StickerSet, Swap, SwapId }
 
 // If the server is down at midnight, the exchange is held when it next starts.
@@ -75,7 +76,8 @@ fn lots_for(state: State, night: Date) -> List<Lot> {
   claim are_lots(state, result, night)
 
   by_hand = hand_offers(state, night)
-  by_list = doubles.for_night(state, night, by_hand.map(lot => lot.id)).map(double => Lot {
+  listed = doubles.for_night(state, night, by_hand.map(lot => lot.id), max_offers)
+  by_list = listed.map(double => Lot {
     id: double.id,
     held: state.copies.get(double.id) else panic("a double is a copy"),
     wishes: double.wishes,
