@@ -57,10 +57,15 @@ pub fn call(api: web.Client, method: Str, path: Url, body: Str, status: u16) -> 
 
 data NewSet is Json { id: Text, title: Text, bonus: Int, stickers: List<Sticker> }
 
+// Stickers with even numbers are rare, and the others are common.
 pub fn set_json(number: Int, size: Int) -> Text {
   name = "n".repeat(120)
-  stickers =
-    List.filled_by(size, i => Sticker { id: sticker_id(number * 50 + i), name, rarity: :rare })
+  stickers = List.filled_by(size, i => Sticker {
+    id: sticker_id(number * 50 + i),
+    name,
+    rarity: if i % 2 == 0 { :rare } else { :common },
+  })
+
   json.encode(NewSet { id: set_id(number), title: name, bonus, stickers })
 }
 
@@ -72,6 +77,14 @@ pub fn publish_sets(size: Int) -> web.Client {
   api.auth = web.bearer_from_secret(login.at("token").text(), url)
   for number in 0..set_count { _ = call(api, "POST", "/sets", set_json(number, size), 201) }
   api
+}
+
+// For writing the packets of earlier days to the store.
+pub data SlowClock { behind: Duration }
+
+pub SlowClock is Clock {
+  fn now(self) -> Moment { Clock.now() - @behind }
+  forward monotonic, monotonic_micros
 }
 
 data Offers is Json { items: List<json.RawJson> }

@@ -8,7 +8,7 @@ import web
 import zone { Zone }
 import server/rules
 import server/saved_state { Tx }
-import ./driver { call, set_count, start, sticker_id, stop }
+import ./driver { call, set_count, SlowClock, start, sticker_id, stop }
 import ../src/days
 import ../src/draw { Seed }
 import ../src/offers { max_offers }
@@ -44,13 +44,6 @@ fn open_packet(edit state: State, edit tx: Tx, number: Int, slot: Int) {
   }
 
   state.packets.insert((owner, today), packet)
-}
-
-type SlowClock { behind: Duration }
-
-SlowClock is Clock {
-  fn now(self) -> Moment { Clock.now() - @behind }
-  forward monotonic, monotonic_micros
 }
 
 // Signing up this many collectors would take hours, so this writes them to the store.
