@@ -14,6 +14,8 @@ fn may_go_for(list: WantList, given: Rarity, wanted: Rarity) -> Bool {
 
 // Returns the copies that a list offers on this night, rarest first and then by sticker.
 pub fn of_list(state: State, collector: Str, list: WantList, night: Date) -> List<CopyId> {
+  claim every id in result { may_offer(state, collector, list, id, night) }
+
   if list.last_night < night { return [] }
   wanted = missing(state, collector, list).map(wish => state.rarity(wish))
   rarest = wanted.min_by(rarity => rarity.weight) else return []
@@ -21,6 +23,8 @@ pub fn of_list(state: State, collector: Str, list: WantList, night: Date) -> Lis
   spares = state.copies.all_with_key(it => it.spare_of, collector).keys()
   var found = List<(Int, CopyId)>()
   for sticker in Set.of(spares.map(id => id.sticker)) {
+    invariant every entry in found { may_offer(state, collector, list, entry.1, night) }
+
     if list.keep.has(sticker) { continue }
     id = state.double_of(collector, sticker) else continue
     rarity = state.rarity(sticker)
@@ -37,6 +41,14 @@ pub data Double { id: CopyId, wishes: List<Slug>, paste_on_arrival: Bool }
 // Returns the night's doubles, with each sticker's lowest serial first. They fill the places in the
 // exchange that the copies offered `by_hand` leave.
 pub fn for_night(state: State, night: Date, by_hand: [CopyId], places: Int) -> List<Double> {
+  claim every double in result {
+    is_offered(state, double.id, night) and has_its_terms(state, double)
+  }
+
+  claim every j in 0..result.size {
+    every i in 0..j { result[i].id != result[j].id }
+  }
+
   ids = admitted(state, night, places - by_hand.size)
   if ids.is_empty() { return [] }
 
@@ -48,9 +60,17 @@ pub fn for_night(state: State, night: Date, by_hand: [CopyId], places: Int) -> L
 // The lists take turns, so that each gets its first double in before any gets its second. Within a
 // turn, doubles go by sticker and serial.
 fn admitted(state: State, night: Date, room: Int) -> Set<CopyId> {
+  claim every id in result { is_offered(state, id, night) }
+
   var queue = List<(Int, CopyId)>()
   for row in state.wants.all() {
-    for turn, id in of_list(state, row.key(), row.value(), night) { queue.push((turn, id)) }
+    invariant every entry in queue { is_offered(state, entry.1, night) }
+
+    for turn, id in of_list(state, row.key(), row.value(), night) {
+      invariant every entry in queue { is_offered(state, entry.1, night) }
+
+      queue.push((turn, id))
+    }
   }
 
   Set.of(queue.sorted().first_items(room).map(((_, id)) => id))
@@ -58,6 +78,9 @@ fn admitted(state: State, night: Date, room: Int) -> Set<CopyId> {
 
 // A double wishes for the first few missing stickers that it may go for and that are on offer.
 fn with_wishes(state: State, id: CopyId, on_offer: Map<Text, Rarity>) -> Double {
+  proved require every sticker, rarity in on_offer { rarity == state.rarity(sticker) }
+  claim result.id == id and has_its_terms(state, result)
+
   owner = state.copies.get(id)?.owner else panic("a double is a copy")
   list = state.wants.get(owner) else panic("its owner's list offered it")
   given = state.rarity(id.sticker)
@@ -71,15 +94,25 @@ fn with_wishes(state: State, id: CopyId, on_offer: Map<Text, Rarity>) -> Double 
   Double { id, wishes, paste_on_arrival: list.paste_on_arrival }
 }
 
-// The copy is a double that its collector's list doesn't keep, and the list isn't resting.
-pub spec fn is_offered(state: State, collector: Str, id: CopyId, night: Date) -> Bool {
-  list = state.wants.row(collector) else return false
+// The copy is a double that the list doesn't keep, and the list isn't resting.
+spec fn may_offer(state: State, collector: Str, list: WantList, id: CopyId, night: Date) -> Bool {
   night <= list.last_night and not list.keep.has(id.sticker) and state.is_double(collector, id)
 }
 
-// The collector's list lets this copy go for that sticker.
-pub spec fn is_allowed(state: State, collector: Str, id: CopyId, sticker: Str) -> Bool {
-  list = state.wants.row(collector) else return false
-  list.stickers.any(wish => wish == sticker)
-    and (list.trade_down or state.rarity(sticker).weight <= state.rarity(id.sticker).weight)
+pub spec fn is_offered(state: State, id: CopyId, night: Date) -> Bool {
+  held = state.copies.row(id) else return false
+  state.wants.row(held.owner) is some(list) and may_offer(state, held.owner, list, id, night)
+}
+
+// The list lets a double of the sticker `given` go for the sticker `wanted`.
+pub spec fn allows(state: State, list: WantList, given: Str, wanted: Str) -> Bool {
+  list.stickers.any(wish => wish == wanted)
+    and (list.trade_down or state.rarity(wanted).weight <= state.rarity(given).weight)
+}
+
+pub spec fn has_its_terms(state: State, double: Double) -> Bool {
+  held = state.copies.row(double.id) else return false
+  list = state.wants.row(held.owner) else return false
+  double.paste_on_arrival == list.paste_on_arrival
+    and every wish in double.wishes { allows(state, list, double.id.sticker, wish) }
 }

@@ -33,6 +33,7 @@ fn settle_offers(edit state: State, edit tx: Tx, lots: [Lot], night: Date) {
   claim has_same_copies(old state, state)
   claim is_fair_night(old state, state, tx.now, night)
   claim only_pastes(old state, state, lots)
+  claim leaves_last_copies(old state, state)
 
   // A unique index would refuse the whole night for some changes that broke these.
   claim brings_no_doubles(old state, state)
@@ -67,6 +68,7 @@ fn settle_offers(edit state: State, edit tx: Tx, lots: [Lot], night: Date) {
   }
 
   lapse_offers(edit state, night)
+  proof fair_night_leaves_last_copies(old state, state, tx.now, night)
   swaps = found.sum(circle => circle.size)
   tx.log_after_commit("exchange: offers={lots.size} swapped={swaps} circles={found.size}")
 }
@@ -91,6 +93,7 @@ fn lots_for(state: State, night: Date) -> List<Lot> {
 // if the server was down on their last night.
 fn hand_offers(state: State, night: Date) -> List<Lot> {
   claim are_lots(state, result, night)
+  claim every lot in result { lot.held.place is :offered(_) }
 
   // The Map keeps the index's order, and shows the proof that no copy comes twice.
   market = Map.of_pairs(state.copies.all_by(it => it.market).to_list())

@@ -11,13 +11,13 @@ spec fn has_same_copies(before: State, after: State) -> Bool {
 // The copy is offered tonight, by hand or by its owner's list.
 spec fn is_on_offer(evening: State, id: CopyId, held: StickerCopy, night: Date) -> Bool {
   if held.place is :offered(offer) { return night <= offer.last_night }
-  doubles.is_offered(evening, held.owner, id, night)
+  doubles.is_offered(evening, id, night)
 }
 
 // The copy's offer, or else its owner's list, would take this sticker for it.
 spec fn asks_for(evening: State, id: CopyId, held: StickerCopy, sticker: Str) -> Bool {
   if held.place is :offered(offer) { return offer.wishes.any(wish => wish == sticker) }
-  doubles.is_allowed(evening, held.owner, id, sticker)
+  evening.wants.row(held.owner) is some(list) and doubles.allows(evening, list, id.sticker, sticker)
 }
 
 spec fn pastes_on_arrival(evening: State, held: StickerCopy) -> Bool {
@@ -145,6 +145,21 @@ spec fn has_lapsed(before: State, after: State, id: CopyId, night: Date) -> Bool
     and held.place is :offered(offer)
     and offer.last_night <= night
     and identical(after.copies.row(id), some(StickerCopy { ..held, place: :loose }))
+}
+
+// Whoever had a copy that they didn't offer by hand still has a copy of its sticker.
+spec fn leaves_last_copies(evening: State, morning: State) -> Bool {
+  every id: CopyId {
+    if evening.copies.row(id) is some(held) and held.place is not :offered(_) {
+      morning.owns(held.owner, id.sticker)
+    }
+  }
+}
+
+// A double has another copy beside it that isn't offered by hand, and only one can be the highest.
+proof fn fair_night_leaves_last_copies(evening: State, morning: State, now: Moment, night: Date) {
+  require is_fair_night(evening, morning, now, night)
+  claim leaves_last_copies(evening, morning)
 }
 
 // This is none unless the copy has changed hands.
