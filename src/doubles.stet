@@ -78,7 +78,7 @@ fn admitted(state: State, night: Date, room: Int) -> Set<CopyId> {
 
 // A double wishes for the first few missing stickers that it may go for and that are on offer.
 fn with_wishes(state: State, id: CopyId, on_offer: Map<Text, Rarity>) -> Double {
-  proved require every sticker, rarity in on_offer { rarity == state.rarity(sticker) }
+  proved require every sticker, rarity in on_offer { state.rarity_in_set(sticker) == rarity }
   claim result.id == id and has_its_terms(state, result)
 
   owner = state.copies.get(id)?.owner else panic("a double is a copy")
@@ -107,7 +107,13 @@ pub spec fn is_offered(state: State, id: CopyId, night: Date) -> Bool {
 // The list lets a double of the sticker `given` go for the sticker `wanted`.
 pub spec fn allows(state: State, list: WantList, given: Str, wanted: Str) -> Bool {
   list.stickers.any(wish => wish == wanted)
-    and (list.trade_down or state.rarity(wanted).weight <= state.rarity(given).weight)
+    and (list.trade_down or is_as_rare(state, wanted, given))
+}
+
+spec fn is_as_rare(state: State, one: Str, other: Str) -> Bool {
+  state.rarity_in_set(one) is some(ones)
+    and state.rarity_in_set(other) is some(others)
+    and ones.weight <= others.weight
 }
 
 pub spec fn has_its_terms(state: State, double: Double) -> Bool {

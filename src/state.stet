@@ -197,7 +197,17 @@ pub fn State.sticker(self, id: Str) -> (Text, Sticker) {
   (set_id, set.stickers.first_where(sticker => sticker.id == id) else panic("the index is right"))
 }
 
-pub fn State.rarity(self, sticker: Str) -> Rarity { @sticker(sticker).1.rarity }
+pub fn State.rarity(self, sticker: Str) -> Rarity {
+  claim @rarity_in_set(sticker) == result
+
+  @sticker(sticker).1.rarity
+}
+
+// This is none unless the sticker is published.
+pub spec fn State.rarity_in_set(self, sticker: Str) -> Rarity? {
+  set = (try @sets.rows_with(it => it.sticker, sticker).entry_list().first()).value
+  set.stickers.first_where(each => each.id == sticker)?.rarity
+}
 
 pub fn State.is_published(self, sticker: Str) -> Bool {
   @sets.count_by(it => it.sticker, sticker) > 0
