@@ -66,11 +66,7 @@ fn admitted(state: State, night: Date, room: Int) -> Set<CopyId> {
   for row in state.wants.all() {
     invariant every entry in queue { is_offered(state, entry.1, night) }
 
-    for turn, id in of_list(state, row.key(), row.value(), night) {
-      invariant every entry in queue { is_offered(state, entry.1, night) }
-
-      queue.push((turn, id))
-    }
+    for turn, id in of_list(state, row.key(), row.value(), night) { queue.push((turn, id)) }
   }
 
   Set.of(queue.sorted().first_items(room).map(((_, id)) => id))
