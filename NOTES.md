@@ -6,6 +6,8 @@
   would offer, and the last night was the midnight that began that day.
 - **May a want list repeat itself without end?** Only the 64 KB limit on a request stops it, since
   the 200 are counted once it's spelled out. It's kept as it was sent.
+- **Should the number of lists be limited?** It isn't, and each one that isn't resting adds to the
+  night's work. README.md says how many would keep the exchange from finishing.
 
 ## Rules that must always hold
 

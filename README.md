@@ -3,7 +3,8 @@
 An HTTP service for a collecting game. An editor publishes sets of stickers. Collectors open a packet
 of five a day, paste them into an album, and offer their spares with a ranked list of wishes. At
 midnight the exchange follows everyone's best available wish until the wishes form a loop, and swaps
-around each loop (top trading cycles). Finished pages earn points.
+around each loop (top trading cycles). Finished pages earn points. A collector can also keep one want
+list, for which their doubles are offered every night.
 
 ## Running it
 
@@ -45,29 +46,62 @@ A list is `{"items": […], "next": …}`, and takes `?limit=` (up to 200) and `
 | `POST /sets` | An editor publishes a set. A rarity is `common`, `uncommon`, `rare` or `legendary` |
 | `PATCH /sets/:id` | An editor sends `{"in_print": false}` to keep it out of packets, or `true` |
 | `POST /packet` | Opens today's packet (201), or shows it again (200) |
-| `GET /spares` | Your copies that aren't pasted, with any offer of each |
+| `GET /spares` | Your copies that aren't pasted, with any hand offer of each |
 | `GET /album`, `/album/:set` | Your pages, with their gaps and bonuses |
 | `POST /copies/:sticker/:serial/paste` | Pastes a spare, for good |
 | `PUT /copies/:sticker/:serial/offer` | Offers a spare for one of `wishes`, best first. With `"paste_on_arrival": true`, what it wins goes straight into your album |
 | `DELETE /copies/:sticker/:serial/offer` | Withdraws the offer |
-| `GET /offers` | Everyone's offers, or with `?sticker=` those of one sticker |
+| `GET /offers` | Everyone's hand offers, or with `?sticker=` those of one sticker |
+| `PUT`, `GET`, `DELETE /wants` | Replaces, shows or removes your want list, which nobody else can see |
 | `GET /morning` | Last night's swaps and bonuses for you, or with `?date=2027-03-02` that morning's. `earlier` is the previous morning that had news |
 | `GET /copies/:sticker/:serial` | Who found a copy, who has it, and its travels |
 | `GET /circles/:id` | The swaps around one circle |
 | `GET /leaderboard` | Collectors by points |
+
+## Want lists
+
+    curl 127.0.0.1:8080/wants -H "Authorization: Bearer $ANN" -X PUT --json '{
+      "wishes": ["kakapo", "set:night-birds"], "keep": ["nightjar"],
+      "trade_down": false, "paste_on_arrival": true}'
+
+Only `wishes` is required, and they go best first. `set:ID` stands for that set's stickers, rarest
+first and then in the set's order, and a sticker that comes twice counts at its first place. They
+must name 1 to 200 different stickers, and those that you have are passed over. `keep` has up to 200
+sticker ids. An unknown sticker or set is a 400 `unknown_sticker`.
+
+The reply has those four fields, `last_night`, the listed stickers that you're `missing`, and the
+`doubles` that the coming midnight would offer as things stand. Each midnight decides afresh:
+
+- Copies that you're offering by hand are set aside. If two or more of a sticker remain, counting a
+  pasted one, the highest-numbered unpasted one is a double, unless its sticker is in `keep`.
+- A double goes only for a missing sticker that's at least as rare, unless `trade_down` is true. With
+  no such sticker, it isn't offered.
+- Doubles fill what your hand offers leave of your 30 places, rarest first and then by sticker id.
+- **If the exchange would pass 50,000 offers,** every hand offer stays, and the lists take turns: each
+  list's first double goes in, then each one's second, and so on until it's full. Within a turn, they
+  go by sticker id and then by serial. The rest wait, which `doubles` doesn't foresee.
+- Each double wishes for the first 20 missing stickers that it may go for and that are on offer that
+  night. Among offers of one sticker, hand offers go first, and then doubles, lowest serial first.
+
+`last_night` is 30 days after you last saved the list or opened a new packet. After the midnight that
+begins that date, the list offers nothing until you do either again.
 
 ## How far it's checked
 
 **Proved of every route and job.** These are the rules in src/rules.stet, which also check each
 change as it's made.
 
-- For each copy that a collector gives up, they receive one that its offer asked for, and never a
-  sticker that they already have.
+- For each copy that a collector gives up, they receive one that its hand offer or their want list
+  asked for, and never a sticker that they already have.
+- A list never takes its collector's last copy of a sticker, whatever their hand offers do that night.
+- A list only gives up a double, as defined above, that it doesn't keep, and only up to its last
+  night. Unless it trades down, what it gets is at least as rare.
+- Only its collector changes a list.
 - A pasted copy never moves or changes.
 - No copy is ever destroyed, and a new one only comes from a packet that its owner is opening.
-- No collector can change another's copy. The server's own jobs can only swap an offered copy, up to
-  its offer's last night, or let the offer lapse, from that night on. What an offer wins is pasted if
-  it asked for that, and otherwise arrives as a spare with no offer.
+- No collector can change another's copy. The server's own jobs can only swap such a double, swap an
+  offered copy up to its offer's last night, or let the offer lapse from that night on. What an offer
+  or a list wins is pasted if it asked for that, and otherwise arrives as a spare with no offer.
 - Each move of a copy gets a record, each record has the giver, receiver and night of a real move,
   and none ever changes. Nor do a copy's finder and date.
 - A collector has at most one packet for each date. It's opened on that date, and never changes.
@@ -91,8 +125,10 @@ better wish by trading among themselves, leaving out stickers that their collect
 - They show that a change keeps the rules if it finishes, and not that it runs or finishes. A panic,
   a time limit, a full disk or too little memory holds up the whole night, which is then tried again.
 - Dates and midnights are by the server's clock and zone. NOTES.md says what happens if those change.
-- The rules and the code share src/days.stet, and the lookup of a sticker's set. Those are only tested.
-- test/finished_pages.stet loads its sample data by `skip_proof`, which the server may not use.
+- The rules and the code share src/days.stet, the lookup of a sticker's set, and the weights that put
+  rarities in order. Those are only tested.
+- test/finished_pages.stet, test/full_lists.stet and src/birds.tests load their sample data by
+  `skip_proof`, which the server may not use.
 
 **Only checked at run time,** by a unique index: an album has at most one copy of each sticker, and a
 sticker is in only one set.
@@ -100,7 +136,11 @@ sticker is in only one set.
 **Only tested:**
 
 - That a request does what its sender asked: an offer is saved with their wishes, and one that they
-  withdraw is gone. The proofs start from the offer that's saved.
+  withdraw is gone. The proofs start from the offer that's saved. So they do from the saved list:
+  spelling out its wishes and setting its last night are only tested.
+- That only its collector can see a list.
+- That a list offers every double that it should, within the 30 places and the 50,000, with the right
+  20 wishes and in the right order. src/nights.tests compares drawn nights with a plain model.
 - That the search is given every standing offer, oldest first and with its wishes in order, and that
   every circle is saved. src/season.tests plays three fortnights through the API, and compares each
   night's swaps with the textbook method. It checks the albums, points and travels too.
@@ -115,20 +155,27 @@ src/draw.stet look inside one, and only src/packets.stet draw from it.
 
 ## At its limits
 
-These run the built server through a night on which 50,000 offers are all swapped. Other writes wait
-while the exchange runs, and it's allowed 60 seconds.
+These run the built server through a night of 50,000 offers, of which all or nearly all are swapped.
+Other writes wait while the exchange runs, and it's allowed 60 seconds.
 
 | Script | The night | The exchange took |
 |-|-|-|
 | test/largest.stet | Each offer has 20 wishes | About 4 seconds and 400 MB |
 | slow/full_pages.sh | Each swap finishes a page of 50 stickers | About 6 seconds and 850 MB, with 2.5 million copies stored |
+| test/full_lists.stet | 1,700 lists of 200 wishes each have 30 doubles | About 9 seconds and 400 MB |
+| slow/full_lists.sh | The same, but each collector has 170 of their wishes | About 15 seconds and 450 MB |
 
 The second also kills the server as soon as the exchange is over. All 50,000 bonuses were paid within
 a few seconds of the restart. It takes three minutes, so the gate runs the same night with pages of
 two, as test/finished_pages.stet.
 
-The slowest night that's been tried took about 10 seconds. Each collector won 30 stickers for one
-page, and still had a gap at its end.
+The slowest night of hand offers that's been tried took about 10 seconds. Each collector won 30
+stickers for one page, and still had a gap at its end.
+
+Every list that isn't resting is read each night, even if its doubles then wait, and nothing limits
+their number. A night of 30,000 lists of 200 wishes took about 12 seconds and 800 MB, so at some
+150,000 the exchange would run out of time.
 
 The exchange can't use the last quarter of the server's memory, which is the machine's or
-`STET_MEMORY`. So the 400 MB night fails in 512 MB and runs in 640 MB, and needs more as copies pile up.
+`STET_MEMORY`. So the first night above fails in 512 MB and runs in 640 MB, and needs more as copies
+pile up.
