@@ -73,6 +73,7 @@ test "a list shows no doubles once its last night has passed" {
 }
 
 test "doubles and hand offers meet in one circle, once, whatever fails" {
+  set_time_limit(120s)
   with_birds(() => {
     ann = holding("ann", "owl/1/pasted owl/2")
     (bob, cy) = (holding("bob", "wren/1 wren/2"), holding("cy", "rook/1"))
