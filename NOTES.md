@@ -2,12 +2,7 @@
 
 ## Open questions about the spec
 
-- **What does `doubles` show by day on a list's `last_night`?** Nothing. It's what the coming midnight
-  would offer, and the last night was the midnight that began that day.
-- **May a want list repeat itself without end?** Only the 64 KB limit on a request stops it, since
-  the 200 are counted once it's spelled out. It's kept as it was sent.
-- **Should the number of lists be limited?** It isn't, and each one that isn't resting adds to the
-  night's work. README.md says how many would keep the exchange from finishing.
+None.
 
 ## Rules that must always hold
 
@@ -49,6 +44,12 @@
 - An offer that isn't filled stays for 30 nights. Replacing it starts those again, and sends it to
   the back of its sticker's queue. Pasting the copy withdraws it.
 - A want list never causes a hand offer to be refused, and its doubles aren't shown as offers.
+- By day on a list's `last_night`, its `doubles` is empty. That shows what the coming midnight would
+  offer, and the last night was the midnight that began that day.
+- A want list may repeat its wishes, and is kept as it was sent. Only the 64 KB limit on a request
+  stops that, since the 200 are counted once it's spelled out.
+- Nothing limits the number of lists, and each one that isn't resting adds to the night's work.
+  README.md says how many would keep the exchange from finishing.
 - A double counts as on offer, and takes up a place, even if nothing that it may go for is on offer.
 - A hand offer whose last night passed while the server was down lapses at the next exchange. Until
   that's over, its copy is still set aside and still takes one of its collector's 30 places.
