@@ -2,7 +2,11 @@
 
 ## Open questions about the spec
 
-None.
+- **What of a page whose only gap is the sticker that's made an extra?** The ticket has no case for
+  it. It's finished at that moment, so by rule 7 its bonus is due at once and paid at the next
+  midnight, even to a collector who has stopped playing.
+- **May an editor finish their own page by making extras?** Yes. They collect like anyone else, and
+  the extras are everyone's.
 
 ## Rules that must always hold
 
@@ -14,12 +18,17 @@ None.
    is until its last night.
 5. Everyone gets one packet a day, and asking again doesn't change what's in it.
 6. I get my best wish that's still available, and never a sticker that I already have.
-7. Every full page's bonus is paid, once and not before its midnight, and no other page's is.
+7. Every finished page's bonus is paid, once and not before its midnight, and no other page's is. A
+   page is finished when all of its stickers but the extras are pasted.
 8. A copy's travels are true: who found it and when, and every hand that it has passed through.
 9. My want list never takes my last copy of a sticker, even if all my hand offers are filled that
    night.
 10. My list gives up only doubles that it allows, each for one sticker that's on it and that I lacked.
 11. Only I can change my list, or see it.
+12. Only an editor makes a sticker an extra. It's one for good, and every page needs at least one
+    sticker.
+13. An extra is drawn, traded and pasted like any other sticker. Making one moves no copy, and changes
+    no offer or list.
 
 ## Other rules that a user would notice
 
@@ -57,7 +66,7 @@ None.
 - A copy moves at most once a night, and arrives without its old offer.
 - If the server is down at midnight, it holds one exchange when it starts, however many it missed.
   Its swaps have that day's date, and a bonus that was waiting keeps the date that it was due.
-- A page's bonus is points on the leaderboard.
+- A page's bonus is points on the leaderboard. Extras don't change it, and pasting one earns nothing.
 - A page that's finished by day is paid at the next midnight, and one that the exchange finishes is
   paid that night. Collectors with equal points share a rank.
 - Any collector can see every hand offer, every copy's owner and travels, and everyone's points.
