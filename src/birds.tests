@@ -21,10 +21,13 @@ const birds = """
     \{"id": "kakapo", "name": "Kakapo", "rarity": "legendary"}]}
   """
 
-pub fn with_birds(scene: fn()) {
+pub fn with_birds(scene: fn()) { with_set(birds, scene) }
+
+// Runs a scene in which this set has been published.
+pub fn with_set(set: Str, scene: fn()) {
   editor_settings = ["EDITOR_NAME=edna", "EDITOR_PASSWORD=edna password"]
   scenarios.run(main, settings: editor_settings, () => {
-    expect editor().post("/sets", birds).status() == 201
+    expect editor().post("/sets", set).status() == 201
     scene()
   })
 }

@@ -14,13 +14,29 @@ pub fn add_routes(edit router: http.Router<Text>) {
   router.read("GET /sets/:id", show)
   router.write("POST /sets", publish)
   router.write("PATCH /sets/:id", set_in_print)
+  router.write("PUT /sets/:id/extras/:sticker", make_extra)
 }
 
 data NewSet is Json { id: Slug, title: Title, bonus: Bonus, stickers: Stickers }
-data SetView is Json { id: Text, title: Text, bonus: Int, in_print: Bool, stickers: List<Sticker> }
+
+data SetView is Json {
+  id: Text,
+  title: Text,
+  bonus: Int,
+  in_print: Bool,
+  stickers: List<Sticker>,
+  extras: List<Slug>,
+}
 
 fn view(id: Str, set: StickerSet) -> SetView {
-  SetView { id, title: set.title, bonus: set.bonus, in_print: set.in_print, stickers: set.stickers }
+  SetView {
+    id,
+    title: set.title,
+    bonus: set.bonus,
+    in_print: set.in_print,
+    stickers: set.stickers,
+    extras: set.extras_in_order(),
+  }
 }
 
 fn list(_: SignedIn<Text>, request: Request, wanted: Wanted) -> Paged<SetView> {
@@ -64,6 +80,24 @@ fn set_in_print(editor: Staff<Text>, request: Request, id: Str, printing: Printi
     var set = error.found(state.sets.get(id))
     set.in_print = printing.in_print
     state.sets.put(id, set)
+    http.json_of(200, view(id, set))
+  })
+}
+
+// Asking again changes nothing.
+fn make_extra(editor: Staff<Text>, request: Request, id: Str, sticker: Str) -> Response {
+  database.write(request, editor, (state, _) => {
+    var set = error.found(state.sets.get(id))
+    extra = error.found(set.stickers.first_where(each => each.id == sticker)?.id)
+    if set.needs(extra) {
+      set.extras.push(extra)
+      if not set.stickers.any(each => set.needs(each.id)) {
+        fail error.conflict("A page must need at least one sticker.", code: "last_needed")
+      }
+
+      state.sets.put(id, set)
+    }
+
     http.json_of(200, view(id, set))
   })
 }

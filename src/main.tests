@@ -6,11 +6,11 @@ import ./scenes { editor, log_in, offer, set_json, sign_up, with_server }
 
 with scenarios
 
-// Every packet has five owls, and nobody has a dodo or a moa.
+// Every packet has five owls, and nobody has a dodo, a moa or an auk.
 fn with_owls(scene: fn()) {
   with_server(() => {
     _ = editor().post("/sets", set_json("birds", ["owl"]))
-    _ = editor().post("/sets", set_json("gone", ["dodo", "moa"]))
+    _ = editor().post("/sets", set_json("gone", ["dodo", "moa", "auk"]))
     _ = editor().patch("/sets/gone", `{"in_print":false}`)
     scene()
   })
@@ -23,6 +23,7 @@ fn set_up_customer(name: Str) -> Customer {
   _ = collector.post("/copies/owl/{first}/paste", "")
   _ = offer(collector, "owl/{first + 1}", ["dodo", "moa"])
   _ = collector.put("/wants", `{"wishes":["moa","set:gone"],"keep":["dodo"]}`)
+  _ = edna.put("/sets/gone/extras/moa", "")
 
   // The friend has pasted nothing yet, so the search can.
   friend = sign_up("{name}-friend")
@@ -30,7 +31,7 @@ fn set_up_customer(name: Str) -> Customer {
   Customer {
     people: [collector, friend],
     staff: [edna],
-    staff_only: ["POST PATCH /sets/*"],
+    staff_only: ["POST PUT PATCH /sets/*"],
     leavers: [(spare, spare.new_request("POST", "/logout", ""))],
   }
 }

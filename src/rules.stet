@@ -14,11 +14,25 @@ pub State is saved_state.Stored {
     // A page that gained a sticker would no longer be finished.
     sets_are_fixed = sets.all_changes(before.sets, (_, was, now) => match (was, now) {
       (none, _) => true
-      (some(set), _) => now == StickerSet { ..set, in_print: not set.in_print }
+      (some(set), _) =>
+        now == StickerSet { ..set, in_print: not set.in_print } or gains_an_extra(set, now)
     })
 
-    kept_sets_fixed = tx.keeps_rule("a published set only goes in or out of print", sets_are_fixed)
+    kept_sets_fixed = tx.keeps_rule(
+      "a published set only goes in or out of print, or gains an extra",
+      sets_are_fixed,
+    )
     proved require kept_sets_fixed
+
+    // A page that needed nothing would be finished for everyone.
+    pages_need_a_sticker = sets.all_changes(before.sets, (_, was, now) => match now {
+      some(set) if was?.extras != set.extras =>
+        set.stickers.any(sticker => not set.extras.has(sticker.id))
+      else => true
+    })
+
+    kept_needed = tx.keeps_rule("a page needs at least one sticker", pages_need_a_sticker)
+    proved require kept_needed
 
     by_editor = tx.role >= editor_role or sets.all_changes(before.sets, (_, _, _) => false)
     kept_by_editor = tx.keeps_rule("only an editor changes the sets", by_editor)
@@ -213,6 +227,13 @@ pub State is saved_state.Stored {
       tx.keeps_rule("a collector's points are the sum of their paid bonuses", points_add_up)
     proved require kept_points
   }
+}
+
+// One of the set's own stickers has become an extra, and nothing else is different.
+fn gains_an_extra(was: StickerSet, now: StickerSet?) -> Bool {
+  extra = now?.extras.last() else return false
+  now == StickerSet { ..was, extras: was.extras + [extra] }
+    and was.stickers.any(sticker => sticker.id == extra)
 }
 
 // A copy is offered by hand, or as a double that its owner's list doesn't keep, until that rests.

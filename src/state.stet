@@ -35,7 +35,19 @@ pub data Sticker { id: Slug, name: Title, rarity: Rarity }
 pub type Stickers = List<Sticker> where 1 <= it.size <= 50, "must have 1 to 50 stickers"
 
 // A set fills one page of an album. Packets only draw from the sets that are in print.
-pub data StickerSet { title: Title, bonus: Bonus, stickers: Stickers, in_print: Bool = true }
+pub data StickerSet {
+  title: Title,
+  bonus: Bonus,
+  stickers: Stickers,
+  in_print: Bool = true,
+  extras: List<Slug> = [],  // the stickers that its page doesn't need, in the order they were made
+}
+
+pub fn StickerSet.needs(self, sticker: Str) -> Bool { not @extras.any(extra => extra == sticker) }
+
+pub fn StickerSet.extras_in_order(self) -> List<Slug> {
+  @stickers.map(sticker => sticker.id).filter(id => not @needs(id))
+}
 
 pub data SetIndexes { sticker: store.Index<Text> }
 

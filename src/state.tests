@@ -92,17 +92,42 @@ fn broken_rule_in(before: State, user_id: Str, make_edit: fn(edit State)) -> Tex
   if tx.broken_rule is some(rule) { "{rule.text()}" } else { "" }
 }
 
-test "a published set only goes in or out of print" {
-  rule = "a published set only goes in or out of print"
+test "a published set only goes in or out of print, or gains an extra" {
+  rule = "a published set only goes in or out of print, or gains an extra"
   expect broken_rule("edna", state => state.sets.put("birds", StickerSet { ..birds(), bonus: 1 }))
     == rule
   expect broken_rule("edna", state => state.sets.remove("birds")) == rule
+
+  // The extra isn't in the set, or comes with another change.
+  expect broken_rule("edna", state => set_extras(edit state, ["dodo"])) == rule
+  expect broken_rule("edna", state => {
+    state.sets.put("birds", StickerSet { ..birds(), bonus: 1, extras: ["owl"] })
+  }) == rule
+}
+
+fn set_extras(edit state: State, extras: List<Slug>) {
+  state.sets.put("birds", StickerSet { ..birds(), extras })
+}
+
+test "an extra is one for good, and a page needs at least one sticker" {
+  var before = sample()
+  set_extras(edit before, ["owl"])
+  expect broken_rule_in(before, "edna", state => set_extras(edit state, each([], ["wren"])))
+    == "a published set only goes in or out of print, or gains an extra"
+
+  rule = "a page needs at least one sticker"
+  expect broken_rule_in(before, "edna", state => set_extras(edit state, ["owl", "wren"])) == rule
+  expect broken_rule_in(State {}, "edna", state => set_extras(edit state, ["owl", "wren"])) == rule
 }
 
 test "only an editor changes the sets" {
   retired = StickerSet { ..birds(), in_print: false }
   expect broken_rule("edna", state => state.sets.put("birds", retired)) == ""
   expect broken_rule("ann", state => state.sets.put("birds", retired))
+    == "only an editor changes the sets"
+
+  expect broken_rule("edna", state => set_extras(edit state, ["owl"])) == ""
+  expect broken_rule(each("ann", ""), state => set_extras(edit state, ["owl"]))
     == "only an editor changes the sets"
 }
 
