@@ -7,7 +7,7 @@ import ./access
 import ./bonuses
 import ./days
 import ./paging { Paged, paged, Wanted }
-import ./state { CopyId, database, Rarity, State, StickerCopy, StickerSet }
+import ./state { CopyId, database, Rarity, Slug, State, StickerCopy, StickerSet }
 import ./views { Card, OfferView }
 
 pub fn add_routes(edit router: http.Router<Text>) {
@@ -28,8 +28,9 @@ data PageView is Json {
   title: Text,
   bonus: Int,
   bonus_status: BonusStatus,
-  missing: Int,
+  missing: Int,  // the empty slots that aren't extras
   slots: List<Slot>,
+  extras: List<Slug>,
 }
 
 fn page_view(state: State, collector: Str, set_id: Str, set: StickerSet) -> PageView {
@@ -48,8 +49,9 @@ fn page_view(state: State, collector: Str, set_id: Str, set: StickerSet) -> Page
       none => :unearned
       some(award) => if award.is_paid() { :paid } else { :due }
     },
-    missing: slots.count(slot => slot.serial is none),
+    missing: slots.count(slot => slot.serial is none and set.needs(slot.sticker)),
     slots,
+    extras: set.extras_in_order(),
   }
 }
 

@@ -7,7 +7,7 @@ import server/jobs
 import server/saved_state { Tx }
 import server/verbs { Verbs }
 import ./paging { Paged, paged, Wanted }
-import ./state { Award, AwardId, database, State }
+import ./state { Award, AwardId, database, State, StickerSet }
 
 pub fn add_routes(edit router: http.Router<Text>) {
   router.read("GET /leaderboard", list_leaders)
@@ -28,10 +28,38 @@ pub fn award_if_finished(
   due: Moment,
 ) {
   (set_id, set) = state.set_of(sticker)
+  award_page(edit state, earlier, collector, set_id, set, night, due)
+}
+
+// Call this after a set gains an extra, which finishes the pages that lacked only that sticker.
+pub fn award_all_finished(
+  edit state: State,
+  set_id: Str,
+  set: StickerSet,
+  night: Date,
+  due: Moment,
+) {
+  earlier = copy state
+  for collector in state.collectors.all().keys() {
+    award_page(edit state, earlier, collector, set_id, set, night, due)
+  }
+}
+
+fn award_page(
+  edit state: State,
+  earlier: State,
+  collector: Str,
+  set_id: Str,
+  set: StickerSet,
+  night: Date,
+  due: Moment,
+) {
   if state.awards.has((collector, set_id)) { return }  // Two arrivals can finish one page.
 
   is_finished = set.stickers.all(each => {
-    earlier.has_pasted(collector, each.id) or state.has_pasted(collector, each.id)
+    not set.needs(each.id)
+      or earlier.has_pasted(collector, each.id)
+      or state.has_pasted(collector, each.id)
   })
 
   if not is_finished { return }

@@ -3,6 +3,8 @@ import error
 import json { Json }
 import server/http { Created, Reply, Request, Response, SignedIn, Staff }
 import server/verbs { Verbs }
+import ./bonuses
+import ./days
 import ./paging { Paged, paged, Wanted }
 import ./state { Bonus, database, Slug, Sticker, StickerSet, Stickers, Title }
 
@@ -86,7 +88,7 @@ fn set_in_print(editor: Staff<Text>, request: Request, id: Str, printing: Printi
 
 // Asking again changes nothing.
 fn make_extra(editor: Staff<Text>, request: Request, id: Str, sticker: Str) -> Response {
-  database.write(request, editor, (state, _) => {
+  database.write(request, editor, (state, tx) => {
     var set = error.found(state.sets.get(id))
     extra = error.found(set.stickers.first_where(each => each.id == sticker)?.id)
     if set.needs(extra) {
@@ -96,6 +98,8 @@ fn make_extra(editor: Staff<Text>, request: Request, id: Str, sticker: Str) -> R
       }
 
       state.sets.put(id, set)
+      night = days.date_after(tx.now, 1)
+      bonuses.award_all_finished(edit state, id, set, night, days.start_of(night))
     }
 
     http.json_of(200, view(id, set))

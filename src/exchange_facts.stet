@@ -204,7 +204,9 @@ spec fn only_pastes(before: State, after: State, lots: [Lot]) -> Bool {
 
 spec fn is_full(evening: State, state: State, collector: Str, set: StickerSet) -> Bool {
   every sticker in set.stickers {
-    evening.is_in_album(collector, sticker.id) or state.is_in_album(collector, sticker.id)
+    set.extras.has(sticker.id)
+      or evening.is_in_album(collector, sticker.id)
+      or state.is_in_album(collector, sticker.id)
   }
 }
 

@@ -185,13 +185,26 @@ pub State is saved_state.Stored {
     proved require kept_earned
 
     full_pages_earn = copies.all_changes(before.copies, (id, _, now) => match now {
-      some(held) if held.place is :pasted =>
-        not is_owed_a_bonus(before, after, held.owner, id.sticker)
+      some(held) if held.place is :pasted => {
+        (set_id, set) = after.set_of(id.sticker)
+        not is_owed_a_bonus(before, after, held.owner, set_id, set)
+      }
       else => true
     })
 
     kept_awarded = tx.keeps_rule("a page that's finished gets its bonus", full_pages_earn)
     proved require kept_awarded
+
+    // This finishes pages without changing any copy.
+    extras_earn = sets.all_changes(before.sets, (id, was, now) => match (was, now) {
+      (some(earlier), some(set)) if set.extras != earlier.extras => collectors.all()
+        .keys()
+        .all(collector => not is_owed_a_bonus(before, after, collector, id, set))
+      else => true
+    })
+
+    kept_extras_earn = tx.keeps_rule("a page that a new extra finishes gets its bonus", extras_earn)
+    proved require kept_extras_earn
 
     paid_once = awards.all_changes(before.awards, (_, was, now) => match was {
       none => true
@@ -201,11 +214,12 @@ pub State is saved_state.Stored {
     kept_paid_once = tx.keeps_rule("a bonus only changes by being paid", paid_once)
     proved require kept_paid_once
 
-    paid_on_time = awards.all_changes(before.awards, (_, was, now) => match (was, now) {
+    paid_on_time = awards.all_changes(before.awards, ((_, set), was, now) => match (was, now) {
       (some(award), _) => award.due is some(due) and due <= tx.now
       (none, some(award)) => {
-        by_day = tx.user_id == award.winner and is_due_on(award, days.date_after(tx.now, 1))
-        by_day or (tx.user_id == "" and is_due_on(award, today))
+        by_day = tx.user_id == award.winner or has_new_extra(before, after, set)
+        (by_day and is_due_on(award, days.date_after(tx.now, 1)))
+          or (tx.user_id == "" and is_due_on(award, today))
       }
       (none, none) => true
     })
@@ -302,18 +316,31 @@ fn is_earned(before: State, after: State, id: AwardId, award: Award) -> Bool {
   award.winner == id.0 and award.points == set.bonus and is_full(before, after, award.winner, set)
 }
 
+fn has_new_extra(before: State, after: State, set_id: Str) -> Bool {
+  before.sets.read(set_id, set => set.extras.size)
+    != after.sets.read(set_id, set => set.extras.size)
+}
+
 fn is_due_on(award: Award, night: Date) -> Bool {
   award.night == night and award.due == days.start_of(night)
 }
 
-fn is_owed_a_bonus(before: State, after: State, collector: Str, sticker: Str) -> Bool {
-  (set_id, set) = after.set_of(sticker)
+fn is_owed_a_bonus(
+  before: State,
+  after: State,
+  collector: Str,
+  set_id: Str,
+  set: StickerSet,
+) -> Bool {
   not after.awards.has((collector, set_id)) and is_full(before, after, collector, set)
 }
 
-// A pasted copy stays, and `before` is much quicker to search after a large change.
+// A page is full without its extras. A pasted copy stays, and `before` is much quicker to search
+// after a large change.
 fn is_full(before: State, after: State, collector: Str, set: StickerSet) -> Bool {
   set.stickers.all(sticker => {
-    before.has_pasted(collector, sticker.id) or after.has_pasted(collector, sticker.id)
+    set.extras.has(sticker.id)
+      or before.has_pasted(collector, sticker.id)
+      or after.has_pasted(collector, sticker.id)
   })
 }

@@ -395,6 +395,42 @@ test "a page that's finished gets its bonus" {
   expect broken_by_award(none) == "a page that's finished gets its bonus"
 }
 
+// Returns the rule that refuses this award, when the editor makes an extra. Ann has pasted an owl.
+fn broken_by_extra(extra: Slug, given: Award?) -> Text {
+  broken_rule("edna", state => {
+    set_extras(edit state, [extra])
+    if given is some(bonus) { state.awards.insert(("ann", "birds"), bonus) }
+  })
+}
+
+test "a page that a new extra finishes gets its bonus, at the next midnight" {
+  expect broken_by_extra("wren", award(100, day: 3)) == ""
+  expect broken_by_extra("wren", none) == "a page that a new extra finishes gets its bonus"
+  expect broken_by_extra("wren", award(100, day: each(2, 4)))
+    == "a bonus is due at its midnight, and isn't paid before"
+
+  // A pasted extra doesn't stand in for a sticker that's needed.
+  expect broken_by_extra("owl", award(100, day: 3))
+    == "a bonus is its set's, and is for a full page"
+}
+
+test "a page that's pasted but for its extras gets its bonus" {
+  var before = sample()
+  set_extras(edit before, ["owl"])
+  expect broken_rule_in(before, "bo", state => set_place(edit state, wren(1), :pasted))
+    == "a page that's finished gets its bonus"
+}
+
+test "an editor only awards another's page by making an extra" {
+  var before = sample()
+  set_extras(edit before, ["wren"])
+  expect broken_rule_in(
+    before,
+    "edna",
+    state => state.awards.insert(("ann", "birds"), award(100, day: 3)),
+  ) == "a bonus is due at its midnight, and isn't paid before"
+}
+
 test "a bonus is due at its midnight, and isn't paid before" {
   rule = "a bonus is due at its midnight, and isn't paid before"
   expect broken_by_award(award(100, day: each(2, 4))) == rule
