@@ -1,8 +1,8 @@
 // Scenes of extras, which are made in catalog.stet and matter to albums and bonuses.
 import tasks
-import server/scenarios { anonymous, kill, move_clock, Reply, start, TestClient, wait }
+import server/scenarios { anonymous, kill, move_clock, Reply, start, stored_rows, TestClient, wait }
 import ./birds { holding, publish, with_set }
-import ./scenes { editor, offer, pass_midnight, refusal, set_json, sign_up }
+import ./scenes { editor, offer, pass_midnight, refusal, set_json, sign_up, spares }
 
 with scenarios
 
@@ -197,5 +197,24 @@ test "whatever fails, a paste that races with a new extra earns one bonus" {
     _ = paste(ann, "nightjar/1")
     pass_midnight()
     expect scores() == "ann 100, bob 100"
+  })
+}
+
+test "making an extra changes no copy, offer or list, and it's traded like any other sticker" {
+  with_set(four_birds, () => {
+    (ann, bob) = (holding("ann", "owl/1"), holding("bob", "kakapo/1 kakapo/2 kakapo/3"))
+    expect offer(bob, "kakapo/1", ["owl"]).status() == 200
+    expect offer(ann, "owl/1", ["kakapo"]).status() == 200
+    list = bob.put("/wants", `{"wishes":["set:birds"],"trade_down":true}`)
+    expect list.int_at("doubles.size") == 1
+    (offers, copies) = (ann.get("/offers"), stored_rows("copies"))
+
+    expect make_extra("kakapo").status() == 200
+    expect ann.get("/offers").body == offers.body and bob.get("/wants").body == list.body
+    expect stored_rows("copies") == copies
+
+    pass_midnight()
+    expect spares(ann) == "kakapo/1" and spares(bob) == "kakapo/2 kakapo/3 owl/1"
+    expect ann.get("/spares").json_at("items.0.fills_a_gap") == "true"
   })
 }

@@ -165,6 +165,12 @@ fn play_night(edit state: State, night: Date) -> Int {
 fn play(seed: u64) -> Int {
   var rng = random.new(seed)
   var state = drawn_game(edit rng), traded = 0
+
+  // The plain model doesn't look at these, since an extra is traded like any other sticker.
+  expect state.sets.update("all", set => {
+    set.extras = rng.sample(set.stickers.map(sticker => sticker.id), rng.below(set.stickers.size))
+  })
+
   for day in 2..=4 { traded += play_night(edit state, march(day)) }
   traded
 }

@@ -1,6 +1,8 @@
 import tasks
 import server/scenarios { anonymous, kill, move_clock, start, stored_rows }
+import ./draw { Seed }
 import ./scenes { editor, refusal, set_json, sign_up, with_server }
+import ./state { Collector, Rarity, Slug, Sticker, StickerSet }
 
 with scenarios
 
@@ -80,4 +82,19 @@ test "whatever fails, requests at the same time open one packet between them" {
 
     expect stored_rows("copies").size == 5
   })
+}
+
+// Opens a first packet from a set that has a sticker of each rarity, which is also its id.
+fn first_packet(seed: u64, extras: List<Slug>) -> List<CopyId> {
+  stickers = Rarity.all.map(rarity => Sticker { id: rarity.name, name: "S", rarity })
+  date = Date.of(2027, 3, 1) else panic("it's a date")
+  var state = State {}
+  state.sets.insert("all", StickerSet { title: "All", bonus: 1, stickers, extras })
+  state.collectors.insert("ann", Collector { name: "Ann", seed: Seed(seed) })
+  open(edit state, "ann", date)
+  state.packets.get(("ann", date)) else panic("it has been opened")
+}
+
+test "extras change nothing in a packet" (seed: u64) {
+  expect first_packet(seed, ["legendary", "common"]) == first_packet(seed, [])
 }

@@ -13,7 +13,7 @@ data Card is Json { sticker: Text, serial: Int }
 data Terms is Json { wishes: List<Text>, paste_on_arrival: Bool }
 data Spare is Json { card: Card, offer: Terms? }
 data Slot is Json { sticker: Text, serial: Int? }
-data AlbumPage is Json { set: Text, bonus_status: Text, slots: List<Slot> }
+data AlbumPage is Json { set: Text, bonus_status: Text, missing: Int, slots: List<Slot> }
 data Spares is Json { items: List<Spare> }
 data Album is Json { items: List<AlbumPage> }
 
@@ -34,8 +34,12 @@ fn Collection.pasted(self) -> List<Card> {
 
 fn Collection.cards(self) -> List<Card> { @pasted() + @spares.map(spare => spare.card) }
 
-fn Collection.full_pages(self) -> List<Text> {
-  @pages.filter(page => page.slots.all(slot => slot.serial is not none)).map(page => page.set)
+fn AlbumPage.gaps(self, extras: [Text]) -> Int {
+  @slots.count(slot => slot.serial is none and not extras.has(slot.sticker))
+}
+
+fn Collection.full_pages(self, extras: [Text]) -> List<Text> {
+  @pages.filter(page => page.gaps(extras) == 0).map(page => page.set)
 }
 
 fn Card.path(self) -> Text { "/copies/{@sticker}/{@serial}" }
@@ -80,6 +84,19 @@ fn play_a_day(
     offers.retain(offer => offer.card != spare.card)
     offers.push(Standing { player, card: spare.card, terms })
   }
+}
+
+// Has the editor ask for a sticker to be an extra, and returns how many pages that finishes.
+fn make_an_extra(collections: [Collection], edit extras: List<Text>, edit rng: random.Rng) -> Int {
+  page = rng.choice(collections[0].pages) else panic("there are sets")
+  sticker = rng.choice(page.slots)?.sticker else panic("a page has slots")
+  is_last = page.slots.all(slot => slot.sticker == sticker or extras.has(slot.sticker))
+  reply = editor().put("/sets/{page.set}/extras/{sticker}", "")
+  expect reply.status() == if is_last { 409 } else { 200 }
+
+  full_before = collections.sum(each => each.full_pages(extras).size)
+  if not is_last { extras.push(sticker) }
+  collections.sum(each => each.full_pages(extras).size) - full_before
 }
 
 // An offer that's filled, and the one whose copy it gets.
@@ -140,12 +157,13 @@ data Leader is Json { name: Text, points: Int }
 data Leaders is Json { items: List<Leader> }
 
 // Checks that a collector has been paid for just these pages, and that any other full one is due.
-fn check_points(collector: TestClient, player: Int, now: Collection, paid: [Text]) {
+fn check_points(collector: TestClient, player: Int, now: Collection, paid: [Text], extras: [Text]) {
   leaders = json.decode<Leaders>(collector.get("/leaderboard").body).items
   expect leaders.has(Leader { name: "player{player}", points: 100 * paid.size })
 
-  full = now.full_pages()
+  full = now.full_pages(extras)
   for page in now.pages {
+    expect page.missing == page.gaps(extras)
     expect page.bonus_status
       == if paid.has(page.set) { "paid" } else if full.has(page.set) { "due" } else { "unearned" }
   }
@@ -163,9 +181,7 @@ fn check_travels(collector: TestClient, trades: [Trade]) {
   }
 }
 
-test "through a season, each night is fair and is the textbook's, and each full page is paid" {
-  set_time_limit(120s)
-  page_size = each(12, 3, 2)
+fn play_a_season(page_size: Int, makes_extras: Bool) {
   with_server(() => {
     for set in 0..36 / page_size {
       stickers = List.filled_by(page_size, i => "sticker-{set}-{i}")
@@ -175,10 +191,16 @@ test "through a season, each night is fair and is the textbook's, and each full 
     collectors = List.filled_by(8, i => sign_up("player{i}"))
     var rng = random.new(u64(page_size)), offers = List<Standing>(), season = List<Trade>()
     var paid = List.filled(8, List<Text>()), finished_overnight = 0
+    var extras = List<Text>(), finished_by_extras = 0
     for _ in 0..14 {
       for i, collector in collectors { play_a_day(collector, i, edit offers, edit rng) }
+      if makes_extras {
+        afternoon = collectors.map(collector => collection_of(collector))
+        finished_by_extras += make_an_extra(afternoon, edit extras, edit rng)
+      }
+
       evening = collectors.map(collector => collection_of(collector))
-      for i, collector in collectors { check_points(collector, i, evening[i], paid[i]) }
+      for i, collector in collectors { check_points(collector, i, evening[i], paid[i], extras) }
 
       trades = expected_trades(offers, evening)
       pass_midnight()
@@ -194,11 +216,11 @@ test "through a season, each night is fair and is the textbook's, and each full 
           morning[i],
         )
 
-        full = morning[i].full_pages()
-        check_points(collector, i, morning[i], full)
+        full = morning[i].full_pages(extras)
+        check_points(collector, i, morning[i], full, extras)
         expect json.decode<Report>(collector.get("/morning").body).bonuses
           == full.filter(set => not paid[i].has(set)).map(set => Bonus { set, points: 100 })
-        finished_overnight += full.size - evening[i].full_pages().size
+        finished_overnight += full.size - evening[i].full_pages(extras).size
         paid[i] = full
       }
 
@@ -211,5 +233,18 @@ test "through a season, each night is fair and is the textbook's, and each full 
     // A season without each of these would leave some of the checks with nothing to do.
     expect season.size >= 20 and finished_overnight > 0
     expect season.any(trade => trade.source.card.sticker != trade.offer.terms.wishes[0])
+    if makes_extras {
+      expect finished_by_extras > 0 and season.any(trade => extras.has(trade.source.card.sticker))
+    }
   })
+}
+
+test "through a season, each night is fair and is the textbook's, and each full page is paid" {
+  set_time_limit(120s)
+  play_a_season(page_size: each(12, 3, 2), makes_extras: false)
+}
+
+test "so it is through a season in which the editor makes an extra a day" {
+  set_time_limit(120s)
+  play_a_season(page_size: each(4, 3), makes_extras: true)
 }
