@@ -16,7 +16,11 @@ pub fn add_routes(edit router: http.Router<Text>) {
   router.read("GET /sets/:id", show)
   router.write("POST /sets", publish)
   router.write("PATCH /sets/:id", set_in_print)
-  router.write("PUT /sets/:id/extras/:sticker", make_extra)
+
+  // This looks at every collector's page in one change, so it gets as long as the exchange does.
+  router.with(http.Options { time_limit: 60s }, group => {
+    group.write("PUT /sets/:id/extras/:sticker", make_extra)
+  })
 }
 
 data NewSet is Json { id: Slug, title: Title, bonus: Bonus, stickers: Stickers }
