@@ -39,8 +39,22 @@ pub fn award_all_finished(
   night: Date,
   due: Moment,
 ) {
+  proved require identical(state.sets.row(set_id), some(set))
+
   earlier = copy state
-  for collector in state.collectors.all().keys() {
+  collectors = state.collectors.all().keys()
+  for done, collector in collectors {
+    invariant only_awards_full_pages(earlier, earlier, state, night, due)
+    invariant every id: AwardId {
+      id.1 == set_id or identical(state.awards.row(id), earlier.awards.row(id))
+    }
+
+    invariant every at in 0..done {
+      if is_full(earlier, state, collectors[at], set) {
+        state.awards.row((collectors[at], set_id)) is not none
+      }
+    }
+
     award_page(edit state, earlier, collector, set_id, set, night, due)
   }
 }
@@ -93,4 +107,34 @@ fn list_leaders(_: SignedIn<Text>, request: Request, wanted: Wanted) -> Paged<Le
       points: collector.points,
     }))
   })
+}
+
+pub spec fn is_full(earlier: State, state: State, collector: Str, set: StickerSet) -> Bool {
+  every sticker in set.stickers {
+    set.extras.has(sticker.id)
+      or earlier.is_in_album(collector, sticker.id)
+      or state.is_in_album(collector, sticker.id)
+  }
+}
+
+// Each award that has changed is a new one for a full page, and is due on this night.
+pub spec fn only_awards_full_pages(
+  earlier: State,
+  before: State,
+  after: State,
+  night: Date,
+  due: Moment,
+) -> Bool {
+  every id: AwardId {
+    if not identical(after.awards.row(id), before.awards.row(id)) {
+      before.awards.row(id) is none
+        and after.awards.row(id) is some(award)
+        and after.sets.row(id.1) is some(set)
+        and award.winner == id.0
+        and award.points == set.bonus
+        and award.night == night
+        and award.due == due
+        and is_full(earlier, after, id.0, set)
+    }
+  }
 }

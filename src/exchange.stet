@@ -10,7 +10,7 @@ import ./circles { Bid }
 import ./days
 import ./doubles
 import ./offers { max_offers }
-import ./state { AwardId, CopyId, database, Slug, State, StickerCopy, StickerSet, Swap, SwapId }
+import ./state { CopyId, database, Slug, State, StickerCopy, Swap, SwapId }
 
 // If the server is down at midnight, the exchange is held when it next starts.
 pub fn schedule(edit router: http.Router<Text>) {
@@ -184,7 +184,7 @@ fn lapse_offers(edit state: State, night: Date) {
 // Awards the pages that were finished by pasting on arrival.
 fn award_pages(edit state: State, evening: State, lots: [Lot], night: Date, due: Moment) {
   for done, lot in lots {
-    invariant only_awards_full_pages(evening, old state, state, night, due)
+    invariant bonuses.only_awards_full_pages(evening, old state, state, night, due)
     invariant every at in 0..done { is_rewarded(evening, state, lots[at].id) }
 
     if state.copies.get(lot.id) is some(held) and held.place is :pasted {

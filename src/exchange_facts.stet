@@ -202,42 +202,12 @@ spec fn only_pastes(before: State, after: State, lots: [Lot]) -> Bool {
   }
 }
 
-spec fn is_full(evening: State, state: State, collector: Str, set: StickerSet) -> Bool {
-  every sticker in set.stickers {
-    set.extras.has(sticker.id)
-      or evening.is_in_album(collector, sticker.id)
-      or state.is_in_album(collector, sticker.id)
-  }
-}
-
-// Each award that has changed is a new one for a full page, and is due tonight.
-spec fn only_awards_full_pages(
-  evening: State,
-  before: State,
-  after: State,
-  night: Date,
-  due: Moment,
-) -> Bool {
-  every id: AwardId {
-    if not identical(after.awards.row(id), before.awards.row(id)) {
-      before.awards.row(id) is none
-        and after.awards.row(id) is some(award)
-        and after.sets.row(id.1) is some(set)
-        and award.winner == id.0
-        and award.points == set.bonus
-        and award.night == night
-        and award.due == due
-        and is_full(evening, after, id.0, set)
-    }
-  }
-}
-
 // If this copy is pasted on a full page, that page has an award.
 spec fn is_rewarded(evening: State, state: State, id: CopyId) -> Bool {
   held = state.copies.row(id) else return true
   held.place is not :pasted or every set_id: Text {
     if state.sets.rows_with(it => it.sticker, id.sticker).get(set_id) is some(set)
-        and is_full(evening, state, held.owner, set) {
+        and bonuses.is_full(evening, state, held.owner, set) {
       state.awards.row((held.owner, set_id)) is not none
     }
   }
