@@ -67,6 +67,8 @@
 - If the server is down at midnight, it holds one exchange when it starts, however many it missed.
   Its swaps have that day's date, and a bonus that was waiting keeps the date that it was due.
 - A page's bonus is points on the leaderboard. Extras don't change it, and pasting one earns nothing.
+- An extra that would finish more than some 400,000 pages at once may be refused for its size, and
+  then nothing changes.
 - A page that's finished by day is paid at the next midnight, and one that the exchange finishes is
   paid that night. Collectors with equal points share a rank.
 - Any collector can see every hand offer, every copy's owner and travels, and everyone's points.

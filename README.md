@@ -45,6 +45,7 @@ A list is `{"items": […], "next": …}`, and takes `?limit=` (up to 200) and `
 | `GET /sets`, `/sets/:id` | The sets and their stickers |
 | `POST /sets` | An editor publishes a set. A rarity is `common`, `uncommon`, `rare` or `legendary` |
 | `PATCH /sets/:id` | An editor sends `{"in_print": false}` to keep it out of packets, or `true` |
+| `PUT /sets/:id/extras/:sticker` | An editor makes a sticker an extra, which its page doesn't need |
 | `POST /packet` | Opens today's packet (201), or shows it again (200) |
 | `GET /spares` | Your copies that aren't pasted, with any hand offer of each |
 | `GET /album`, `/album/:set` | Your pages, with their gaps and bonuses |
@@ -57,6 +58,19 @@ A list is `{"items": […], "next": …}`, and takes `?limit=` (up to 200) and `
 | `GET /copies/:sticker/:serial` | Who found a copy, who has it, and its travels |
 | `GET /circles/:id` | The swaps around one circle |
 | `GET /leaderboard` | Collectors by points |
+
+## Extras
+
+    curl 127.0.0.1:8080/sets/night-birds/extras/kakapo -H "Authorization: Bearer $EDNA" -X PUT
+
+That makes the kakapo an extra, for everyone and for good, and answers with the set. Asking again
+changes nothing. A sticker that isn't in that set is a 404, and a page's last needed one is a 409
+`last_needed`. Sets and album pages show their `extras`, in the set's order.
+
+A page is finished when all of its stickers but the extras are pasted, and its `missing` leaves them
+out. **So making an extra finishes every page that lacked only that sticker,** and those bonuses are
+paid at the next midnight. Otherwise an extra is like any other sticker. It keeps its slot, its rarity
+and its odds, a spare of it `fills_a_gap`, and a want list's `set:ID` and `missing` include it.
 
 ## Want lists
 
@@ -105,11 +119,14 @@ change as it's made.
 - Each move of a copy gets a record, each record has the giver, receiver and night of a real move,
   and none ever changes. Nor do a copy's finder and date.
 - A collector has at most one packet for each date. It's opened on that date, and never changes.
-- A page is awarded its set's bonus by the change that fills it, and never while it has a gap.
-- That bonus isn't paid before the next midnight, unless the exchange filled the page, and then it's
+- A page is awarded its set's bonus by the change that finishes it, whether that pastes a sticker or
+  makes one an extra, and never while it lacks a sticker that isn't an extra.
+- That bonus isn't paid before the next midnight, unless the exchange finished the page, and then it's
   due at once. It's never taken back or paid again, and a collector's points are the sum of those
   paid to them.
-- Only an editor changes the sets, and a published set only goes in or out of print.
+- Only an editor changes the sets. A published set only goes in or out of print, or has one of its
+  own stickers made an extra, which is never undone.
+- Every page needs at least one sticker.
 
 **Proved of the exchange that's saved:** the same numbered copies exist after it as before, nobody
 receives two copies of one sticker, and no copy is what's received in return for two.
@@ -127,8 +144,8 @@ better wish by trading among themselves, leaving out stickers that their collect
 - Dates and midnights are by the server's clock and zone. NOTES.md says what happens if those change.
 - The rules and the code share src/days.stet, the lookup of a sticker's set, and the weights that put
   rarities in order. Those are only tested.
-- test/finished_pages.stet, test/full_lists.stet and src/birds.tests load their sample data by
-  `skip_proof`, which the server may not use.
+- test/finished_pages.stet, test/full_lists.stet, test/new_extra.stet and src/birds.tests load their
+  sample data by `skip_proof`, which the server may not use.
 
 **Only checked at run time,** by a unique index: an album has at most one copy of each sticker, and a
 sticker is in only one set.
@@ -142,8 +159,11 @@ sticker is in only one set.
 - That a list offers every double that it should, within the 30 places and the 50,000, with the right
   20 wishes and in the right order. src/nights.tests compares drawn nights with a plain model.
 - That the search is given every standing offer, oldest first and with its wishes in order, and that
-  every circle is saved. src/season.tests plays three fortnights through the API, and compares each
+  every circle is saved. src/season.tests plays five fortnights through the API, and compares each
   night's swaps with the textbook method. It checks the albums, points and travels too.
+- That an extra is drawn, traded and pasted like any other sticker, and that making one changes no
+  copy, offer or list. The drawn nights and two of those fortnights have extras. The proved rules
+  about copies and lists hold for extras too.
 - That the exchange is held at midnight, that old offers do lapse, and that a bonus that's due is paid.
 - That a packet is drawn from its collector's seed and the sets in print, with the right odds.
 - That valid requests are accepted, and what the replies show. That includes showing travels and
@@ -175,6 +195,11 @@ stickers for one page, and still had a gap at its end.
 Every list that isn't resting is read each night, even if its doubles then wait, and nothing limits
 their number. A night of 30,000 lists of 200 wishes took about 12 seconds and 800 MB, so at some
 150,000 the exchange would run out of time.
+
+Making an extra looks at every collector's page and awards the finished ones in one change. Other
+writes wait for that too, and it's allowed 60 seconds. In test/new_extra.stet, it finishes 100,000 pages
+of six stickers in about 2 seconds, and in slow/new_extra.sh, 50,000 pages of 50 in about 5. It has
+finished 400,000 at once. At 700,000 it went over a request's 256 MB, and was refused.
 
 The exchange can't use the last quarter of the server's memory, which is the machine's or
 `STET_MEMORY`. So the first night above fails in 512 MB and runs in 640 MB, and needs more as copies
