@@ -108,39 +108,42 @@ change as it's made.
 - For each copy that a collector gives up, they receive one that its hand offer or their want list
   asked for, and never a sticker that they already have.
 - A list never takes its collector's last copy of a sticker, whatever their hand offers do that night.
-- A list only gives up a double, as defined above, that it doesn't keep, and only up to its last
-  night. Unless it trades down, what it gets is at least as rare.
+- A list gives up only doubles, as defined above: never one that's in `keep`, and none after its last
+  night. Unless `trade_down` is true, what it gets is at least as rare.
 - Only its collector changes a list.
 - A pasted copy never moves or changes.
 - No copy is ever destroyed, and a new one only comes from a packet that its owner is opening.
-- No collector can change another's copy. The server's own jobs can only swap such a double, swap an
-  offered copy up to its offer's last night, or let the offer lapse from that night on. What an offer
-  or a list wins is pasted if it asked for that, and otherwise arrives as a spare with no offer.
+- No collector can change another's copy. The server only swaps a copy that's offered, by hand or by
+  a list.
+- A hand offer is never filled after its last night, and never lapses before it.
+- What an offer or a list wins is pasted if it asked for that, and otherwise arrives as a spare with
+  no hand offer.
 - Each move of a copy gets a record, each record has the giver, receiver and night of a real move,
   and none ever changes. Nor do a copy's finder and date.
 - A collector has at most one packet for each date. It's opened on that date, and never changes.
-- A page is awarded its set's bonus by the change that finishes it, whether that pastes a sticker or
-  makes one an extra, and never while it lacks a sticker that isn't an extra.
-- That bonus isn't paid before the next midnight, unless the exchange finished the page, and then it's
-  due at once. It's never taken back or paid again, and a collector's points are the sum of those
-  paid to them.
-- Only an editor changes the sets. A published set only goes in or out of print, or has one of its
-  own stickers made an extra, which is never undone.
+- A page earns its set's bonus as soon as it's finished, whether by pasting or by a new extra. An
+  unfinished page earns nothing.
+- A bonus is due at the next midnight, or at once if the exchange finished the page. It's never paid
+  early, paid twice or taken back. A collector's points are the sum of their paid bonuses.
+- Only an editor changes the sets. A published set can only go in or out of print, or have one of its
+  stickers made an extra. An extra stays one for good.
 - Every page needs at least one sticker.
 
 **Proved of the exchange that's saved:** the same numbered copies exist after it as before, nobody
-receives two copies of one sticker, and no copy is what's received in return for two.
+receives two copies of one sticker, and nobody gives up two copies for one.
 
 **Proved of the search for circles,** for the offers and wishes that it's given: it puts each offer
-in at most one circle, and it misses no better loop. That is, no group of offers could all have got a
-better wish by trading among themselves, leaving out stickers that their collectors won anyway.
+in at most one circle, and it misses no loop in which every offer would have got a better wish. A wish
+doesn't count if its collector won that sticker with another offer.
 
 **Where the proofs stop.**
 
 - They take the library's store on trust, and are about changes, so they say nothing of rows that
   were saved before a rule was added.
+- They trust the login to say who's calling, and whether that's an editor. Logging in is only tested.
 - They show that a change keeps the rules if it finishes, and not that it runs or finishes. A panic,
   a time limit, a full disk or too little memory holds up the whole night, which is then tried again.
+  So does another write that has waited 10 seconds for it (see REVIEWS.md).
 - Dates and midnights are by the server's clock and zone. NOTES.md says what happens if those change.
 - The rules and the code share src/days.stet, the lookup of a sticker's set, and the weights that put
   rarities in order. Those are only tested.
@@ -152,9 +155,9 @@ sticker is in only one set.
 
 **Only tested:**
 
-- That a request does what its sender asked: an offer is saved with their wishes, and one that they
-  withdraw is gone. The proofs start from the offer that's saved. So they do from the saved list:
-  spelling out its wishes and setting its last night are only tested.
+- That a request does what its sender asked, since the proofs start from what's saved. That covers an
+  offer's or a list's wishes and last night, spelling out `set:ID`, and withdrawing either. It also
+  covers a set having just the extras that an editor asked for.
 - That only its collector can see a list.
 - That a list offers every double that it should, within the 30 places and the 50,000, with the right
   20 wishes and in the right order. src/nights.tests compares drawn nights with a plain model.
@@ -165,7 +168,8 @@ sticker is in only one set.
   copy, offer or list. The drawn nights and two of those fortnights have extras. The proved rules
   about copies and lists hold for extras too.
 - That the exchange is held at midnight, that old offers do lapse, and that a bonus that's due is paid.
-- That a packet is drawn from its collector's seed and the sets in print, with the right odds.
+- That a packet gives five new copies, numbered in order, and is drawn from its collector's seed and
+  the sets in print, with the right odds.
 - That valid requests are accepted, and what the replies show. That includes showing travels and
   offers oldest first, which src/days.tests tries with the clock set wrong.
 - That crashes, races and disk faults neither lose a packet, a swap or a bonus nor repeat one.
