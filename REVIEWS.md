@@ -65,3 +65,61 @@ These were seen too. They follow the tickets or break no stated rule, but could 
 - 32 requests for one packet, and 100 to make all 50 of a page's stickers extras, many at a time.
 - A kill during the exchange, and one just after an extra that finished 150,000 pages, which were each
   paid once. Data from before extras, a log cut short, and a second server on the same data.
+
+## 2027-01-08, a second review of the same code
+
+One new bug, which needs a large night on a small server. It lost no data. The three above are still
+open. The large nights used sample data written to the store, and all else went through the API.
+
+### Bug
+
+**4. One new collector can stop the exchange for a day, with 15 seconds of requests.**
+
+- *Input:* the night of test/largest.stet (50,000 offers), with `STET_MEMORY=1G`. Before midnight,
+  someone joins and sends the same `PUT /wants` 8,000 times, each with a new `Idempotency-Key` header.
+  Its `wishes` are one 32-letter sticker id 1,800 times over, which is 63 KB. Then they leave.
+- *Right answer:* 50,000 swaps at midnight, whether those requests are taken or refused. They add one
+  list of one sticker to the game, and README.md says that this night runs in 640 MB. NOTES.md allows
+  for memory filling with copies and swaps, and not at one collector's will.
+- *What it did:* all 8,000 got a 200, and the memory in use went from 86 MB to 523 MB. Every try at the
+  exchange then logged "exchange is stuck … it ran out of memory", 21 times in 90 seconds, while
+  `/healthz` passed. A restart didn't help. The swaps were saved once the clock was put on by 25 hours.
+- That was two runs out of two. The night was saved in 640 MB with no such requests, in 1 GB with the
+  same requests but no header, and in 4 GB after 36,000 with the header.
+
+**Bug 1 is wider than it says above.** The night of test/full_lists.stet took 16 seconds this time,
+and was thrown away on all three tries in the minute that it was watched. The only caller opened a
+packet, and then asked to see it again every two seconds. That night is about the size that the want
+lists' ticket requires. Reads, wrong logins and bonuses that were due didn't stop a night.
+
+### For the owner to decide
+
+- **Twenty offers that can never be filled can shut out a list's real trade.** Ann listed `set:fish`
+  and then wren, and Bob offered a wren for her double. Mal offered 20 different fish for a sticker
+  that nobody has. Those took all of her double's wishes, so nothing moved in five nights. Without
+  Mal's offers, she got the wren. That follows the ticket.
+- **One person can close the exchange for 30 nights,** as NOTES.md warns. 1,667 accounts with six
+  packets each made 50,000 offers that couldn't be filled. Cy's offer was then refused, and two lists
+  that matched each other didn't trade.
+- **Bug 4's keys can also get other people's packets refused, even in a tiny game.** In 1 GB, some 150
+  accounts sent 670,000 small writes with keys in three minutes, after 8,000 large ones. Others then
+  got a 507 for a packet or an offer. That cleared within a minute of the writes stopping.
+- **An editor's leaked password works for good,** as NOTES.md implies. A new `EDITOR_PASSWORD` is
+  ignored, and a new `EDITOR_NAME` leaves the old editor in place. Their sets and extras can't be undone.
+- **A token ends 30 days after logging in,** however often it's used. Only the log says so.
+
+### Also tried, with nothing wrong
+
+- Five kinds of clock change that skip or repeat midnight, and misspelled zones. A server that's
+  stopped or killed before its very first midnight.
+- Data from the first release, and from before extras. Both old builds refuse today's data and leave
+  its extras and lists alone.
+- Files that can't be written at midnight and then can, a failed sync at each of eight points, and
+  SIGTERM during a full night. Each swap and bonus came once.
+- A full night of lists with 100,000 bonuses due, and one with 50,000 stale offers to lapse. Reads
+  during a full night took 10 ms or so.
+- 590 collectors at once opening packets, reading albums and saving lists, with 500 sets of 50.
+- The odds and serials of 50,010 drawn copies, and whether one draw foretells the next ten.
+- Paging through 50,000 offers, and a leaderboard of 1,672 that's nearly all ties.
+- A key that's reused or shared by two collectors, a logout and then a kill, and joining with a `role`
+  or with the editor's name, before and after the editor is added.
