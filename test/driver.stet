@@ -38,22 +38,43 @@ pub fn stop(server: exec.Child) {
   if exec.stop(server, :term, 60s) is not :exited(0) { panic("the server didn't stop cleanly") }
 }
 
-// Sends a request, and panics unless it gets this status.
-pub fn call(api: web.Client, method: Str, path: Url, body: Str, status: u16) -> json.Doc {
-  began = Clock.monotonic()
+pub fn send(api: web.Client, method: Str, path: Url, body: Str) -> web.Response {
   request = web.Request {
     method,
     body: if body == "" { :empty } else { :bytes("application/json", body) },
   }
 
   :response(reply) = api.send(path, request) else panic("no reply to {Str(path)}")
+  reply
+}
+
+// Sends a request, and panics unless it gets this status.
+pub fn call(api: web.Client, method: Str, path: Url, body: Str, status: u16) -> json.Doc {
+  began = Clock.monotonic()
+  reply = send(api, method, path, body)
   if reply.status != status { panic("{Str(path)} got {reply.status} {reply.lossy_text()}") }
   if path != "/sets" {
     Console.print("{method} {Str(path)}: {Clock.monotonic() - began}")
   }
 
-  reply.json()
+  if status == 204 { json.parse("null") } else { reply.json() }
 }
+
+fn url() -> Url { settings.url("URL") else panic("URL isn't set") }
+
+fn sign_in(path: Url, name: Str, status: u16) -> web.Client {
+  var api = web.Client { site: web.site(url()), timeout: 90s }
+  login = json.object().put("name", name).put("password", "a long password").finish()
+  token = call(api, "POST", path, login, status).at("token").text()
+  api.auth = web.bearer_from_secret(token, url())
+  api
+}
+
+pub fn join(name: Str) -> web.Client { sign_in("/join", name, 201) }
+pub fn log_in(name: Str) -> web.Client { sign_in("/login", name, 200) }
+
+// The body of an offer or a want list.
+pub fn wishing_for(wishes: List<Slug>) -> Text { json.object().put("wishes", wishes).finish() }
 
 data NewSet is Json { id: Text, title: Text, bonus: Int, stickers: List<Sticker> }
 
@@ -71,10 +92,7 @@ pub fn set_json(number: Int, size: Int) -> Text {
 
 // Publishes as many sets as there can be, each of this size, and returns the editor's client.
 pub fn publish_sets(size: Int) -> web.Client {
-  url = settings.url("URL") else panic("URL isn't set")
-  var api = web.Client { site: web.site(url), timeout: 60s }
-  login = call(api, "POST", "/login", `{"name":"edna","password":"a long password"}`, 200)
-  api.auth = web.bearer_from_secret(login.at("token").text(), url)
+  api = log_in("edna")
   for number in 0..set_count { _ = call(api, "POST", "/sets", set_json(number, size), 201) }
   api
 }

@@ -1,5 +1,6 @@
 // Runs the built server through a night of 1,700 full want lists with 30 doubles each, which is a
-// thousand more than the exchange has room for. It prints how long each step takes.
+// thousand more than the exchange has room for. Others play meanwhile. It prints how long each
+// step takes.
 //
 // Each list begins with 170 wishes that are passed over. The first SINGLES of them are on offer,
 // but the collector has one copy of each, which is the slowest kind. Nobody offers the others.
@@ -7,6 +8,7 @@ import exec
 import json { Json }
 import settings
 import tasks
+import web
 import zone { Zone }
 import server/rules
 import server/saved_state { Tx }
@@ -95,10 +97,44 @@ fn swaps_saved() -> Int {
 
 data Holder is Json { owner: Text }
 
+fn is_held(api: web.Client) -> Bool {
+  api.get_json<Holder>("/copies/{sticker_id(0)}/2").owner != "collector 0"
+}
+
+fn play_during_the_night(api: web.Client, zoe: web.Client, yan: web.Client) {
+  _ = tasks.map_index(4, turn => {
+    match turn {
+      0 => {
+        _ = call(zoe, "PUT", "/wants", driver.wishing_for([unoffered(0)]), 200)
+      }
+      1 => { _ = call(zoe, "POST", "/packet", "", 201) }
+      2 => { _ = call(yan, "POST", "/logout", "", 204) }
+      else => { _ = driver.log_in("yan") }
+    }
+
+    if not is_held(api) {
+      panic("a write went ahead of the exchange, which lost that try")
+    }
+  })
+}
+
+fn read_until_held(api: web.Client, began: Moment) {
+  while not is_held(api) {
+    asked = Clock.now()
+    if asked > began + 60s { panic("the exchange didn't finish in time") }
+    _ = api.get_json<json.RawJson>("/sets?limit=1")
+    if Clock.now() > asked + 5s { panic("a read had to wait") }
+    _ = Timer.sleep(100ms)
+  }
+
+  Console.print("the exchange was over {Clock.now() - began} after it began")
+}
+
 fn main() {
   singles = Env.get("SINGLES")?.to_int() else 0
   var server = start(Clock.now() + 12h)
   api = driver.publish_sets(50)
+  (zoe, yan) = (driver.join("zoe"), driver.join("yan"))
   stop(server)
   for days_ago in reverse 0..(60 + singles) / 5 {
     with Clock = SlowClock { behind: 24h * days_ago } { open_packets(days_ago, singles) }
@@ -107,12 +143,13 @@ fn main() {
   midnight = Clock.now() + 2s
   server = start(midnight)
   began = max(midnight, Clock.now())
-  while api.get_json<Holder>("/copies/{sticker_id(0)}/2").owner == "collector 0" {
-    if Clock.now() > began + 60s { panic("the exchange didn't finish in time") }
-    _ = Timer.sleep(100ms)
-  }
+  _ = Timer.sleep(began + 500ms - Clock.now())
+  _ = tasks.all(() => read_until_held(api, began), () => play_during_the_night(api, zoe, yan))
 
-  Console.print("the exchange was over {Clock.now() - began} after it began")
+  _ = call(zoe, "POST", "/packet", "", 200)
+  spares = call(zoe, "GET", "/spares", "", 200).at("items").items().count()
+  if spares != 5 { panic("Zoe has {spares} copies") }
+
   body = json.object().put("wishes", repeated(wishes_of(0, 0))).put("keep", kept()).finish()
   _ = call(api, "PUT", "/wants", body, 200)
   _ = call(api, "POST", "/packet", "", 201)
