@@ -12,3 +12,6 @@ limits src/main.stet
 
   // A draw is all that a seed gives away, and one for a later date would show a future packet.
   only src/packets may use src/draw.packet
+
+  // A route that was added in any other way could cost everyone their night's exchange.
+  only src/writes may use verbs.Verbs.write, verbs.Verbs.write_stream

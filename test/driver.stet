@@ -15,9 +15,9 @@ pub fn set_id(number: Int) -> Slug { "set-{number.zero_pad(28)}" }
 pub fn sticker_id(number: Int) -> Slug { "sticker-{number.zero_pad(24)}" }
 
 // Starts the server in a zone where midnight falls at this moment.
-pub fn start(midnight: Moment) -> exec.Child {
+pub fn start(midnight: Moment, megabytes: Int? = none) -> exec.Child {
   at = time.time_of_day(midnight)
-  options = exec.Start {
+  var options = exec.Start {
     output: :pipe,
     error: :inherit,
     overrides: exec.any_environment(),
@@ -26,6 +26,10 @@ pub fn start(midnight: Moment) -> exec.Child {
       exec.EnvVar { name: "EDITOR_NAME", value: "edna" },
       exec.EnvVar { name: "EDITOR_PASSWORD", value: "a long password" },
     ],
+  }
+
+  if megabytes is some(limit) {
+    options.settings.push(exec.any_env("STET_MEMORY", "{limit}M"))
   }
 
   program = settings.program("PROGRAM") else panic("PROGRAM isn't set")
@@ -62,10 +66,13 @@ pub fn call(api: web.Client, method: Str, path: Url, body: Str, status: u16) -> 
 
 fn url() -> Url { settings.url("URL") else panic("URL isn't set") }
 
+pub fn login_of(name: Str) -> Text {
+  json.object().put("name", name).put("password", "a long password").finish()
+}
+
 fn sign_in(path: Url, name: Str, status: u16) -> web.Client {
   var api = web.Client { site: web.site(url()), timeout: 90s }
-  login = json.object().put("name", name).put("password", "a long password").finish()
-  token = call(api, "POST", path, login, status).at("token").text()
+  token = call(api, "POST", path, login_of(name), status).at("token").text()
   api.auth = web.bearer_from_secret(token, url())
   api
 }
