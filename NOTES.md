@@ -29,6 +29,9 @@
     sticker.
 13. An extra is drawn, traded and pasted like any other sticker. Making one moves no copy, and changes
     no offer or list.
+14. Nobody can stop a night's exchange by playing during it, or by repeating a request.
+15. A write that's turned away during the exchange changes nothing, and one that's accepted is never
+    lost.
 
 ## Other rules that a user would notice
 

@@ -1,18 +1,16 @@
 // Signing up, and logging in and out.
 import server/http { Anyone, NoLimit, Request, Response, SignedIn }
 import server/members
-import server/verbs { Verbs }
 import ./draw { Seed }
 import ./state { Collector, database, editor_role, State }
+import ./writes
 
 pub fn add_routes(edit router: http.Router<Text>) {
-  router.write("POST /logout", log_out)
+  writes.add(edit router, "POST /logout", log_out)
 
-  // These hash a password, so they get a longer time limit.
-  router.with(members.slow, group => {
-    group.write("POST /join", join)
-    group.write("POST /login", log_in)
-  })
+  // These hash a password.
+  writes.add(edit router, "POST /join", join, members.slow)
+  writes.add(edit router, "POST /login", log_in, members.slow)
 }
 
 // Adds the editor that the settings name, if they're new. An editor may collect too.

@@ -9,12 +9,13 @@ import ./days
 import ./paging { Paged, paged, Wanted }
 import ./state { CopyId, database, Rarity, Slug, State, StickerCopy, StickerSet }
 import ./views { Card, OfferView }
+import ./writes
 
 pub fn add_routes(edit router: http.Router<Text>) {
   router.read("GET /album", list_pages)
   router.read("GET /album/:set", show_page)
   router.read("GET /spares", list_spares)
-  router.write("POST /copies/:sticker/:serial/paste", paste_spare)
+  writes.add(edit router, "POST /copies/:sticker/:serial/paste", paste_spare)
 }
 
 // `serial` is the number of the copy that's pasted there.

@@ -7,6 +7,7 @@ import ./bonuses
 import ./days
 import ./paging { Paged, paged, Wanted }
 import ./state { Bonus, database, Slug, Sticker, StickerSet, Stickers, Title }
+import ./writes
 
 // Opening a packet reads every set.
 const max_sets = 500
@@ -14,13 +15,9 @@ const max_sets = 500
 pub fn add_routes(edit router: http.Router<Text>) {
   router.read("GET /sets", list)
   router.read("GET /sets/:id", show)
-  router.write("POST /sets", publish)
-  router.write("PATCH /sets/:id", set_in_print)
-
-  // This looks at every collector's page in one change, so it gets as long as the exchange does.
-  router.with(http.Options { time_limit: 60s }, group => {
-    group.write("PUT /sets/:id/extras/:sticker", make_extra)
-  })
+  writes.add(edit router, "POST /sets", publish)
+  writes.add(edit router, "PATCH /sets/:id", set_in_print)
+  writes.add(edit router, "PUT /sets/:id/extras/:sticker", make_extra)
 }
 
 data NewSet is Json { id: Slug, title: Title, bonus: Bonus, stickers: Stickers }

@@ -23,6 +23,7 @@ import ./packets
 import ./state { database, editor_role }
 import ./travels
 import ./wants
+import ./writes
 
 fn add_routes(edit router: http.Router<Text>) {
   accounts.add_routes(edit router)
@@ -54,6 +55,7 @@ fn main() {
 
     // A full exchange takes a few seconds. If it were stopped for that, it would never be held.
     max_background_slice: 60s,
+    max_long_running: writes.max_at_once,
   }
 
   // Check the settings first, since opening the data may upgrade it, and that can't be undone.

@@ -8,6 +8,7 @@ import ./days
 import ./paging { Paged, paged, PageSize }
 import ./state { CopyId, database, Offer, State, StickerCopy, Wishes }
 import ./views { Card, OfferView }
+import ./writes
 
 // A want list's doubles fill the places that are left.
 pub const max_offers_each = 30
@@ -20,8 +21,8 @@ const nights_on_offer = 30
 
 pub fn add_routes(edit router: http.Router<Text>) {
   router.read("GET /offers", list)
-  router.write("PUT /copies/:sticker/:serial/offer", place)
-  router.write("DELETE /copies/:sticker/:serial/offer", withdraw)
+  writes.add(edit router, "PUT /copies/:sticker/:serial/offer", place)
+  writes.add(edit router, "DELETE /copies/:sticker/:serial/offer", withdraw)
 }
 
 data Listing is Json { card: Card, owner: Text, offer: OfferView }

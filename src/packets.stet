@@ -3,14 +3,16 @@ import error
 import json { Json }
 import time { Date }
 import server/http { Request, Response, SignedIn }
-import server/verbs { Verbs }
 import ./days
 import ./draw
 import ./state { CopyId, database, State, StickerCopy }
 import ./views { Card }
 import ./wants
+import ./writes
 
-pub fn add_routes(edit router: http.Router<Text>) { router.write("POST /packet", open_todays) }
+pub fn add_routes(edit router: http.Router<Text>) {
+  writes.add(edit router, "POST /packet", open_todays)
+}
 
 data PacketView is Json { date: Date, stickers: List<Card> }
 

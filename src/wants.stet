@@ -8,14 +8,15 @@ import ./days
 import ./doubles
 import ./state { database, Kept, Ranking, Slug, State, WantList }
 import ./views { Card }
+import ./writes
 
 // A list then rests, so that those of collectors who have stopped playing don't fill the exchange.
 const nights_awake = 30
 
 pub fn add_routes(edit router: http.Router<Text>) {
   router.read("GET /wants", show)
-  router.write("PUT /wants", save)
-  router.write("DELETE /wants", remove)
+  writes.add(edit router, "PUT /wants", save)
+  writes.add(edit router, "DELETE /wants", remove)
 }
 
 data ListView is Json {

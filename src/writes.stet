@@ -10,6 +10,10 @@ import system
 import server/http
 import server/verbs { Verbs }
 
+// A write that's waiting for the store can hold most of a megabyte, which the exchange may need.
+// Any more than this queue with their bodies unparsed, and get a 503 after 30 seconds.
+pub const max_at_once = 128
+
 // Setting `time_limit` also gives a route other slots than the reads', so writes that are waiting
 // can't keep those out.
 pub inline fn add<W: verbs.Caller<Text>, A: record of http.Input, R: http.Reply>(
