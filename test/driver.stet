@@ -57,7 +57,7 @@ pub fn call(api: web.Client, method: Str, path: Url, body: Str, status: u16) -> 
   began = Clock.monotonic()
   reply = send(api, method, path, body)
   if reply.status != status { panic("{Str(path)} got {reply.status} {reply.lossy_text()}") }
-  if path != "/sets" {
+  if path != "/sets" and path != "/join" {
     Console.print("{method} {Str(path)}: {Clock.monotonic() - began}")
   }
 

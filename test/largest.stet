@@ -1,10 +1,28 @@
 // Runs the built server at its limits: 500 sets of 50 stickers, and a night on which 50,000 offers
-// of 20 wishes are all swapped. It prints how long each step takes.
+// of 20 wishes are all swapped, in 1 GB and after a flood of idempotency keys. It prints how long
+// each step takes.
 import exec
 import json { Json }
 import tasks
+import web
 import ./driver { call, set_count, set_json, start, sticker_id, stop }
 import ./market { fill_the_exchange, unoffered }
+
+// These accounts save the same 63 KB list 8,000 times between them, with a new key each time.
+fn flood_with_keys(name: Str, accounts: Int) {
+  senders = List.filled_by(accounts, number => driver.join("{name}{number}"))
+  list = driver.wishing_for(List.filled(1_800, sticker_id(0)))
+  _ = tasks.map_index(8_000, 8, number => {
+    key = "key-{number}"
+    request = web.Request {
+      method: "PUT",
+      body: :bytes("application/json", list),
+      headers: [("idempotency-key", key)],
+    }
+
+    _ = senders[number % accounts].request("/wants", request)
+  })
+}
 
 fn main() {
   far_off = Clock.now() + 12h
@@ -14,7 +32,7 @@ fn main() {
   stop(server)
 
   fill_the_exchange()
-  server = start(far_off)
+  server = start(far_off, megabytes: 1024)
   packet = call(api, "POST", "/packet", "", 201)
   card = packet.at("stickers").item(0)
   wishes = unoffered().filter(wish => not packet.root().json().contains(wish))
@@ -31,15 +49,18 @@ fn main() {
     _ = call(api, "GET", "/{list}?limit=200", "", 200)
   }
 
+  flood_with_keys("mal", 1)
+  flood_with_keys("mob", 150)
+  _ = call(driver.join("zoe"), "POST", "/packet", "", 201)
   stop(server)
 
   midnight = Clock.now() + 2s
-  server = start(midnight)
+  server = start(midnight, megabytes: 1024)
   driver.await_exchange(api, midnight)
 
   // It's really on the disk.
   _ = exec.stop(server, :kill, 0s)
-  server = start(midnight)
+  server = start(midnight, megabytes: 1024)
   moved = call(api, "GET", "/copies/{sticker_id(5)}/1", "", 200)
   if moved.at("owner").text() != "collector 0" { panic("the copy went to the wrong collector") }
   circle = moved.at("travels").at("items").item(0).at("circle").text()
