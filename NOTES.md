@@ -81,6 +81,7 @@
 - Nothing stops one person from having many accounts, and one address can make 600 an hour. Each gets
   a packet a day, and 1,667 of them can keep the exchange full, so that nobody else can add an offer
   and every double waits.
+- Idempotency keys that an older build stored stay in memory until their day is up.
 - If TZ is changed or the clock is wrong, the game goes by the clock, and undoes nothing. A date's
   midnight may come twice, and a copy can then move at each. A bonus that's due keeps the old zone's
   midnight. A clock that's far ahead lapses every hand offer, and a page that's finished meanwhile

@@ -39,6 +39,9 @@ morning.
 All but `/join`, `/login` and `/healthz` need a token. A refusal is `{"error": CODE, "message": …}`.
 A list is `{"items": […], "next": …}`, and takes `?limit=` (up to 200) and `?from=NEXT`.
 
+**An `Idempotency-Key` header is ignored,** so a request that's sent again is answered as it would be
+without one. No repeat can open a second packet, or paste, publish or award anything twice.
+
 | Route | What it does |
 |-|-|
 | `POST /join`, `/login`, `/logout` | Accounts |

@@ -43,6 +43,10 @@ fn sign_in(request: http.SignInRequest) -> auth.SignIn<Text> {
   members.identify_caller(request, database.members())
 }
 
+// This ignores the Idempotency-Key header. Each key would keep a reply in memory, which the
+// exchange needs, and every write is safe to repeat without one.
+const store_options = saved_state.Options { idempotency_key_ttl: 0s }
+
 // HOSTS lists the names that the server answers to, DATA is the folder for its data, and TZ is the
 // zone whose midnight ends the day.
 fn main() {
@@ -61,7 +65,7 @@ fn main() {
   // Check the settings first, since opening the data may upgrade it, and that can't be undone.
   http_config.validate(host)
   game_zone = zone.local(system.time_zone())
-  with saved_state.Store = database.open(), settings.Given = settings.give(game_zone) {
+  with saved_state.Store = database.open(store_options), settings.Given = settings.give(game_zone) {
     accounts.add_editor()
     cores.each(config.core_count(port), _ => {
       http.serve(
