@@ -83,7 +83,7 @@ pub fn log_in(name: Str) -> web.Client { sign_in("/login", name, 200) }
 // The body of an offer or a want list.
 pub fn wishing_for(wishes: List<Slug>) -> Text { json.object().put("wishes", wishes).finish() }
 
-data NewSet is Json { id: Text, title: Text, bonus: Int, stickers: List<Sticker> }
+pub data NewSet is Json { id: Text, title: Text, bonus: Int, stickers: List<Sticker> }
 
 // Stickers with even numbers are rare, and the others are common.
 pub fn set_json(number: Int, size: Int) -> Text {

@@ -1,0 +1,48 @@
+// Runs the built server through a night of want lists, whose COLLECTORS have played for a year.
+import codec
+import exec
+import settings
+import sha256
+import tasks
+import zone { Zone }
+import server/saved_state { Tx }
+import ./driver { call, NewSet, set_id, SlowClock, start, sticker_id, stop }
+import ./year
+import ../src/state { Collector, CopyId, database, Rarity, State, Sticker, StickerCopy, WantList }
+
+// Returns how many swaps were saved, and a checksum of who got which copy.
+fn swaps_saved() -> Text {
+  with saved_state.Store = database.open(), settings.Given = settings.give(Zone.new_utc()) {
+    swaps = database.state().swaps.all().to_list()
+    database.close()
+    moves = swaps.map((((id, _), swap)) => "{id.sticker}/{id.serial} {swap.to}")
+    "{swaps.size} {codec.hex(sha256.sha256(moves.join(" "))[..8])}"
+  }
+}
+
+// These came from a build that looked at every copy of every collector.
+table known_swaps(collectors: Int) -> Str? {
+  200    => "2286 73e39d63b7c43e08"
+  12_000 => "29395 d6e369f04ff1c282"
+  else   => none
+}
+
+fn main() {
+  collectors = Env.get("COLLECTORS")?.to_int() else 200
+  api = year.play(collectors)
+
+  // A write is answered once the exchange is over.
+  midnight = Clock.now() + 2s
+  server = start(midnight)
+  began = max(midnight, Clock.now())
+  _ = Timer.sleep(began + 500ms - Clock.now())
+  _ = call(api, "POST", "/packet", "", 201)
+  took = Clock.now() - began
+  Console.print("the exchange was over {took} after it began")
+
+  _ = exec.stop(server, :kill, 0s)
+  swaps = swaps_saved()
+  Console.print("swaps: {swaps}")
+  if known_swaps(collectors) is some(known) and swaps != known { panic("the swaps are different") }
+  if took > 30s { panic("the exchange took over half of its time") }
+}
