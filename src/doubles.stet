@@ -12,27 +12,53 @@ fn may_go_for(list: WantList, given: Rarity, wanted: Rarity) -> Bool {
   list.trade_down or wanted.weight <= given.weight
 }
 
+// The rarities that have been looked up so far. Each lookup reads a whole set.
+type Rarities { known: Map<Text, Rarity> = Map() }
+
+fn Rarities.of(edit self, state: State, sticker: Str) -> Rarity {
+  if @known.get(sticker) is some(rarity) { return rarity }
+  for each in state.set_of(sticker).1.stickers { @known[each.id] = each.rarity }
+  @known.get(sticker) else panic("it's in its set")
+}
+
 // Returns the copies that a list offers on this night, rarest first and then by sticker.
 pub fn of_list(state: State, collector: Str, list: WantList, night: Date) -> List<CopyId> {
+  var rarities = Rarities {}
+  offered_by(state, edit rarities, collector, list, night)
+}
+
+// A collector may have thousands of spares, so this only reads their ids, and then looks at one
+// sticker's copies at a time until the places are filled.
+fn offered_by(
+  state: State,
+  edit rarities: Rarities,
+  collector: Str,
+  list: WantList,
+  night: Date,
+) -> List<CopyId> {
   claim every id in result { may_offer(state, collector, list, id, night) }
 
   if list.last_night < night { return [] }
-  wanted = missing(state, collector, list).map(wish => state.rarity(wish))
+  wanted = missing(state, collector, list).map(wish => rarities.of(state, wish))
   rarest = wanted.min_by(rarity => rarity.weight) else return []
 
-  spares = state.copies.all_with_key(it => it.spare_of, collector).keys()
-  var found = List<(Int, CopyId)>()
-  for sticker in Set.of(spares.map(id => id.sticker)) {
-    invariant every entry in found { may_offer(state, collector, list, entry.1, night) }
-
-    if list.keep.has(sticker) { continue }
-    id = state.double_of(collector, sticker) else continue
-    rarity = state.rarity(sticker)
-    if may_go_for(list, rarity, rarest) { found.push((rarity.weight, id)) }
-  }
+  // These come in order of sticker, which the sort keeps within each rarity.
+  var spares = state.copies.all_with_key(it => it.spare_of, collector).keys()
+  spares.dedup_by(id => id.sticker[..])
+  var stickers = spares.map(id => (rarities.of(state, id.sticker), id.sticker[..]))
+  stickers.sort_by_int(((rarity, _)) => rarity.weight)
 
   places = max_offers_each - state.copies.count_by(it => it.offered_by, collector)
-  found.sorted().first_items(places).map(((_, id)) => id)
+  var found = List<CopyId>()
+  for (rarity, sticker) in stickers {
+    invariant every id in found { may_offer(state, collector, list, id, night) }
+
+    if found.size >= places { break }
+    if list.keep.has(sticker) or not may_go_for(list, rarity, rarest) { continue }
+    found.push(state.double_of(collector, sticker) else continue)
+  }
+
+  found
 }
 
 // A copy that a list puts into the night's exchange.
@@ -62,11 +88,13 @@ pub fn for_night(state: State, night: Date, by_hand: [CopyId], places: Int) -> L
 fn admitted(state: State, night: Date, room: Int) -> Set<CopyId> {
   claim every id in result { is_offered(state, id, night) }
 
-  var queue = List<(Int, CopyId)>()
+  var queue = List<(Int, CopyId)>(), rarities = Rarities {}
   for row in state.wants.all() {
     invariant every entry in queue { is_offered(state, entry.1, night) }
 
-    for turn, id in of_list(state, row.key(), row.value(), night) { queue.push((turn, id)) }
+    for turn, id in offered_by(state, edit rarities, row.key(), row.value(), night) {
+      queue.push((turn, id))
+    }
   }
 
   Set.of(queue.sorted().first_items(room).map(((_, id)) => id))

@@ -268,10 +268,28 @@ pub fn State.double_of(self, collector: Str, sticker: Str) -> CopyId? {
     (result == id) == (id.sticker == sticker and @is_double(collector, id))
   }
 
-  rows = @copies.all_with_key(it => it.holder, (collector, sticker)).to_list()
-  (highest, _) = try rows.filter(((_, held)) => held.place is :loose).max_by(((id, _)) => id.serial)
-  has_another = rows.any(((id, held)) => id != highest and held.place is not :offered(_))
+  // There may be hundreds, so this reads as few rows as it can.
+  ids = @copies_of(collector, sticker)
+  highest = try ids.last_where(id => @copies.get(id)?.place is some(:loose))
+  has_another = ids.any(id => id != highest and @copies.get(id)?.place is some(:loose | :pasted))
   if has_another { highest } else { none }
+}
+
+// Returns the collector's copies of a sticker, lowest serial first.
+fn State.copies_of(self, collector: Str, sticker: Str) -> List<CopyId> {
+  claim every id in result {
+    id.sticker == sticker and @place_of(collector, id) is not none
+  }
+
+  claim every id: CopyId {
+    if id.sticker == sticker and @place_of(collector, id) is not none { result.has(id) }
+  }
+
+  claim every j in 0..result.size {
+    every i in 0..j { result[i].serial <= result[j].serial }
+  }
+
+  @copies.all_with_key(it => it.holder, (collector, sticker)).keys().sorted_by(id => id.serial)
 }
 
 pub spec fn State.is_double(self, collector: Str, id: CopyId) -> Bool {
