@@ -1,4 +1,8 @@
-import server/scenarios { checkpoint, program_is_running, start, stored_rows, TestClient }
+import json
+import server/scenarios {
+  Reply, anonymous, as_user, checkpoint, kill, power_loss, program_is_running, start, stored_rows,
+  TestClient,
+}
 import ./scenes { editor, log_in, offer, set_json, sign_up, spares, with_server }
 
 with scenarios
@@ -75,4 +79,62 @@ test "removal wins over EDITOR_NAME, even for the last editor or a new one" {
       expect tries_editing(log_in(name), "fish") == refused
     }
   })
+}
+
+type Name = edna | flo | ann
+data Restart { adds: Name, removes: Name?, loses_power: Bool }
+type Restarts = List<Restart> where it.size <= 4
+
+test "after any restarts, only editors who were never removed can change a set" (
+  restarts: Restarts,
+) {
+  with_server(() => {
+    publish_birds()
+    var first_tokens = Map.of_pairs([(Name.edna, editor()), (Name.ann, sign_up("ann"))])
+    var editors = Set.of([Name.edna])
+    for at, restart in restarts {
+      (adds, removes) = (restart.adds, restart.removes)
+      is_new = not first_tokens.has(adds)
+      if removes is some(name) and name != adds and not first_tokens.has(name) { continue }
+
+      if restart.loses_power { power_loss() }
+      start([
+        "EDITOR_NAME={adds}",
+        "EDITOR_PASSWORD={adds} password",
+        "REMOVE_EDITOR={removes?.name else ""}",
+      ])
+      if is_new {
+        first_tokens[adds] = log_in(adds.name)
+        editors.add(adds)
+      }
+
+      if removes is some(name) { editors.swap_remove(name) }
+      for name, client in first_tokens {
+        expected = if editors.has(name) { allowed } else { refused }
+        expect tries_editing(client, "old-{name}-{at}") == expected
+        expect tries_editing(log_in(name.name), "new-{name}-{at}") == expected
+      }
+    }
+  })
+}
+
+test "a spelling removes an editor just if it logs her in" {
+  with_server(() => {
+    publish_birds()
+    start(["EDITOR_NAME=Zoé", "EDITOR_PASSWORD=a long password"])
+    zoe = as_user("zoe").with_login(log_in_as("Zoé"))
+    spelling = each("zoé", "ZOÉ", " Zoé", "Zoé ", "Zoe\u{301}", "Zoe", "Ｚoé")
+    logs_in = log_in_as(spelling).status() == 200
+    kill()
+    since = checkpoint()
+    start(["REMOVE_EDITOR={spelling}"])
+    expect if logs_in { program_is_running() } else { since.exit_codes() == [2] }
+    start(["REMOVE_EDITOR="])
+    expect tries_editing(zoe, "fish") == if logs_in { refused } else { allowed }
+  })
+}
+
+fn log_in_as(name: Str) -> Reply {
+  anonymous()
+    .post("/login", json.object().put("name", name).put("password", "a long password").finish())
 }
