@@ -32,6 +32,7 @@
 14. Nobody can stop a night's exchange by playing during it, or by repeating a request.
 15. A write that's turned away during the exchange changes nothing, and one that's accepted is never
     lost.
+16. Once an editor is removed, nobody can change a set with their password or tokens.
 
 ## Other rules that a user would notice
 
@@ -76,7 +77,10 @@
   paid that night. Collectors with equal points share a rank.
 - Any collector can see every hand offer, every copy's owner and travels, and everyone's points.
 - An editor can collect too, though by taking the other sets out of print for a moment they can
-  choose which set their own packet comes from. Nobody can remove an editor, or change a password.
+  choose which set their own packet comes from. They can finish their own page by making extras.
+- Nobody can change a password, so whoever has a removed editor's can still play as that collector.
+- A start that's stopped by an unknown `REMOVE_EDITOR` has already added any new `EDITOR_NAME`. An empty
+  `REMOVE_EDITOR` removes nobody.
 - A collector can't leave, since their numbered copies are part of other people's travels.
 - Nothing stops one person from having many accounts, and one address can make 600 an hour. Each gets
   a packet a day, and 1,667 of them can keep the exchange full, so that nobody else can add an offer

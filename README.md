@@ -14,6 +14,11 @@ list, for which their doubles are offered every night.
 It listens on 127.0.0.1:8080 and saves in data/, unless `HOST`, `PORT` or `DATA` say otherwise. `TZ`
 chooses whose midnight it is. The two editor settings add an editor, if that name is new.
 
+**To remove an editor,** restart with `REMOVE_EDITOR=edna`. Before any request is served, Edna becomes
+an ordinary collector for good, for her old tokens too, and all that she has or made stays. The name is
+matched as at login, and wins over `EDITOR_NAME`. It may be the last editor's. An ordinary collector's
+name changes nothing, and an unknown one stops the server from starting.
+
 Publish a set, join, and open a packet. Logging in and joining each return a `token`, which goes in
 `$EDNA` and `$ANN` here.
 

@@ -1,6 +1,8 @@
-// Signing up, and logging in and out.
+// Signing up, logging in and out, and who's an editor.
+import settings
 import server/http { Anyone, NoLimit, Request, Response, SignedIn }
 import server/members
+import server/rules
 import ./draw { Seed }
 import ./state { Collector, database, editor_role, State }
 import ./writes
@@ -22,6 +24,23 @@ pub fn add_editor() {
     editor_role,
     (draft, member) => { add_collector(edit draft.state, member) },
   )
+}
+
+// Makes the editor that the settings name an ordinary collector, for their old tokens too. That's
+// for good, since `add_editor` only takes a new name.
+pub fn remove_editor() {
+  name = settings.text("REMOVE_EDITOR") else return
+
+  // Unlike a login, `by_name` would miss a name that looks like an email address.
+  member = database.members().any_by_name(name)
+    else fail settings.invalid("REMOVE_EDITOR", "nobody is called {name}")
+  if member.role < editor_role { return }
+
+  database.change(rules.no_caller(), (_, tx) => {
+    tx.allow_when_full()
+    members.set_role(edit tx, member.id, 0, members.allowed_by_app(), database)
+    tx.log_after_commit("{name} is no longer an editor")
+  })
 }
 
 fn add_collector(edit state: State, member: members.NewMember) {

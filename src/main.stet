@@ -67,6 +67,7 @@ fn main() {
   game_zone = zone.local(system.time_zone())
   with saved_state.Store = database.open(store_options), settings.Given = settings.give(game_zone) {
     accounts.add_editor()
+    accounts.remove_editor()  // This comes second, so it wins if both have the same name.
     cores.each(config.core_count(port), _ => {
       http.serve(
         host,
