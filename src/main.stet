@@ -25,6 +25,9 @@ import ./travels
 import ./wants
 import ./writes
 
+// No member is ever made an editor, so one who's removed stays removed.
+claim before members.set_role(_, _, role, _, _) { role < editor_role }
+
 fn add_routes(edit router: http.Router<Text>) {
   accounts.add_routes(edit router)
   catalog.add_routes(edit router)
