@@ -1,8 +1,11 @@
-// Has the built server make an extra that finishes every collector's page, and kills it as soon as
-// it has answered. There are COLLECTORS of them, and PAGE_SIZE stickers on a page.
+// Has the built server make an extra that finishes every collector's page while Zoe keeps writing,
+// and kills it as soon as both are answered. There are COLLECTORS of them, and PAGE_SIZE stickers
+// on a page.
 import exec
+import json { Json }
 import settings
 import tasks
+import web
 import zone { Zone }
 import server/rules
 import server/saved_state { Tx }
@@ -54,11 +57,22 @@ fn open_packets(collectors: Int, first: Int, page_size: Int) {
   }
 }
 
-fn awards_saved() -> Int {
+fn awards_due() -> Int {
   with saved_state.Store = database.open(), settings.Given = settings.give(Zone.new_utc()) {
-    awards = database.state().awards.size()
+    awards = database.state().awards.all().values().count(award => not award.is_paid())
     database.close()
     awards
+  }
+}
+
+data Extras is Json { extras: List<Text> }
+
+fn write_until_made(zoe: web.Client) {
+  _ = Timer.sleep(500ms)
+  loop {
+    _ = call(zoe, "PUT", "/wants", driver.wishing_for([sticker_id(0)]), 200)
+    if not zoe.get_json<Extras>("/sets/{set_id(0)}").extras.is_empty() { return }
+    _ = Timer.sleep(2s)
   }
 }
 
@@ -68,14 +82,16 @@ fn main() {
   far_off = Clock.now() + 12h
   var server = start(far_off)
   api = driver.publish_sets(page_size)
+  zoe = driver.join("zoe")
   stop(server)
   for day in 0..(page_size - 1).ceil_div(5) {
     with Clock = SlowClock { behind: 24h * day } { open_packets(collectors, day * 5, page_size) }
   }
 
   server = start(far_off)
-  _ = call(api, "PUT", "/sets/{set_id(0)}/extras/{sticker_id(page_size - 1)}", "", 200)
+  path: Url = "/sets/{set_id(0)}/extras/{sticker_id(page_size - 1)}"
+  _ = tasks.all(() => call(api, "PUT", path, "", 200), () => write_until_made(zoe))
   _ = exec.stop(server, :kill, 0s)
-  awards = awards_saved()
+  awards = awards_due()
   if awards != collectors { panic("there were {awards} awards") }
 }
