@@ -2,11 +2,7 @@
 
 ## Open questions about the spec
 
-- **What of a page whose only gap is the sticker that's made an extra?** The ticket has no case for
-  it. It's finished at that moment, so by rule 7 its bonus is due at once and paid at the next
-  midnight, even to a collector who has stopped playing.
-- **May an editor finish their own page by making extras?** Yes. They collect like anyone else, and
-  the extras are everyone's.
+None.
 
 ## Rules that must always hold
 
@@ -62,7 +58,11 @@
 - A want list may repeat its wishes, and is kept as it was sent. Only the 64 KB limit on a request
   stops that, since the 200 are counted once it's spelled out.
 - Nothing limits the number of lists, and each one that isn't resting adds to the night's work.
-  README.md says how many would keep the exchange from finishing.
+  README.md says how many are known to fit.
+- `set:ID` goes rarest first, extras included, so a list can take an extra in place of the sticker that
+  its page needs.
+- A sticker that's on offer takes one of a double's 20 wishes even if that offer can never be filled.
+  So twenty such offers can shut out a trade that's further down the list.
 - A double counts as on offer, and takes up a place, even if nothing that it may go for is on offer.
 - A hand offer whose last night passed while the server was down lapses at the next exchange. Until
   that's over, its copy is still set aside and still takes one of its collector's 30 places.
@@ -71,6 +71,8 @@
 - If the server is down at midnight, it holds one exchange when it starts, however many it missed.
   Its swaps have that day's date, and a bonus that was waiting keeps the date that it was due.
 - A page's bonus is points on the leaderboard. Extras don't change it, and pasting one earns nothing.
+- A page whose only gap is made an extra is finished at that moment. Its bonus is paid at the next
+  midnight, even to a collector who has stopped playing.
 - An extra that would finish more than some 400,000 pages at once may be refused for its size, and
   then nothing changes.
 - A page that's finished by day is paid at the next midnight, and one that the exchange finishes is
@@ -81,6 +83,8 @@
 - Nobody can change a password, so whoever has a removed editor's can still play as that collector.
 - A start that's stopped by an unknown `REMOVE_EDITOR` has already added any new `EDITOR_NAME`. An empty
   `REMOVE_EDITOR` removes nobody.
+- Names can look alike. `аnn`, with a Cyrillic а, can join beside `ann`, and `ｅdna` beside the editor.
+- A token ends 30 days after logging in, however often it's used.
 - A collector can't leave, since their numbered copies are part of other people's travels.
 - Nothing stops one person from having many accounts, and one address can make 600 an hour. Each gets
   a packet a day, and 1,667 of them can keep the exchange full, so that nobody else can add an offer
@@ -89,7 +93,8 @@
 - If TZ is changed or the clock is wrong, the game goes by the clock, and undoes nothing. A date's
   midnight may come twice, and a copy can then move at each. A bonus that's due keeps the old zone's
   midnight. A clock that's far ahead lapses every hand offer, and a page that's finished meanwhile
-  waits for that far date.
+  waits for that far date. If it's a day ahead and is then put right, the next real midnight has no
+  exchange, since that date's was held early.
 - A game lasts for ever, and every copy and swap stays in memory. Once too little is free, the
   exchange fails and is tried again. Only the log says so: `/healthz` passes, and `/morning` shows no
   swaps.
