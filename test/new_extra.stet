@@ -47,7 +47,7 @@ fn open_packets(collectors: Int, first: Int, page_size: Int) {
     _ = tasks.map_index(collectors, 200, number => {
       database.change(rules.no_caller(), (state, tx) => {
         tx.skip_proof()  // This is sample data. The rules still check it.
-        tx.act_for(operator, number.zero_pad(32))
+        tx.act_for(operator, "m{number.zero_pad(32)}")  // as long as a real id
         state.collectors.put(tx.user_id, Collector { name: "collector {number}", seed: Seed(0) })
         open_packet(edit state, tx, number, first, page_size)
       })
