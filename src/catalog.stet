@@ -17,7 +17,11 @@ pub fn add_routes(edit router: http.Router<Text>) {
   router.read("GET /sets/:id", show)
   writes.add(edit router, "POST /sets", publish)
   writes.add(edit router, "PATCH /sets/:id", set_in_print)
-  writes.add(edit router, "PUT /sets/:id/extras/:sticker", make_extra)
+
+  // This looks at every collector's page in one change, so it gets as long as the exchange does.
+  // Awarding 400,000 of them takes some 300 MB.
+  limits = http.Options { cpu: 60s, memory: 512 << 20 }
+  writes.add(edit router, "PUT /sets/:id/extras/:sticker", make_extra, limits)
 }
 
 data NewSet is Json { id: Slug, title: Title, bonus: Bonus, stickers: Stickers }
