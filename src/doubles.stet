@@ -23,6 +23,8 @@ fn Rarities.of(edit self, state: State, sticker: Str) -> Rarity {
 
 // Returns the copies that a list offers on this night, rarest first and then by sticker.
 pub fn of_list(state: State, collector: Str, list: WantList, night: Date) -> List<CopyId> {
+  claim every id in result { may_offer(state, collector, list, id, night) }
+
   var rarities = Rarities {}
   offered_by(state, edit rarities, collector, list, night)
 }
