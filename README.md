@@ -144,6 +144,8 @@ receives two copies of one sticker, and nobody gives up two copies for one.
 in at most one circle, and it misses no loop in which every offer would have got a better wish. A wish
 doesn't count if its collector won that sticker with another offer.
 
+**Proved of roles:** the server's own code never makes an existing member an editor.
+
 **Where the proofs stop.**
 
 - They take the library's store on trust, and are about changes, so they say nothing of rows that
@@ -151,12 +153,11 @@ doesn't count if its collector won that sticker with another offer.
 - They trust the login to say who's calling, and whether that's an editor. Logging in is only tested.
 - They show that a change keeps the rules if it finishes, and not that it runs or finishes. A panic,
   a time limit, a full disk or too little memory holds up the whole night, which is then tried again.
-  So does another write that has waited 10 seconds for it (see REVIEWS.md).
 - Dates and midnights are by the server's clock and zone. NOTES.md says what happens if those change.
 - The rules and the code share src/days.stet, the lookup of a sticker's set, and the weights that put
   rarities in order. Those are only tested.
-- test/finished_pages.stet, test/full_lists.stet, test/new_extra.stet and src/birds.tests load their
-  sample data by `skip_proof`, which the server may not use.
+- test/finished_pages.stet, test/full_lists.stet, test/new_extra.stet, test/year.stet and
+  src/birds.tests load their sample data by `skip_proof`, which the server may not use.
 
 **Only checked at run time,** by a unique index: an album has at most one copy of each sticker, and a
 sticker is in only one set.
@@ -181,38 +182,51 @@ sticker is in only one set.
 - That valid requests are accepted, and what the replies show. That includes showing travels and
   offers oldest first, which src/days.tests tries with the clock set wrong.
 - That crashes, races and disk faults neither lose a packet, a swap or a bonus nor repeat one.
+- That a night is saved on its first try while others play, and that their writes are each made once.
+  test/busy_night.stet sends every kind, and a crowd of 900. The compiler lets only src/writes.stet add
+  a route that saves, and that makes it wait.
+- That repeating a write stores nothing more, whatever its `Idempotency-Key`.
+- That `REMOVE_EDITOR` takes an editor's role from their password and tokens, and that `EDITOR_NAME`
+  doesn't give it back. src/editors.tests tries drawn restarts.
 
 A collector's seed is secret, since it would show their future packets. The compiler lets only
 src/draw.stet look inside one, and only src/packets.stet draw from it.
 
 ## At its limits
 
-These run the built server through a night of 50,000 offers, of which all or nearly all are swapped.
-Other writes wait while the exchange runs, and it's allowed 60 seconds.
+A night is meant to fit in 60 seconds. While the exchange runs, reads are answered, and writes wait and
+are then answered as usual. That includes joins and logins. If over 128 are waiting, the rest get a 503
+after 30 seconds, and change nothing. In a flood of thousands at once, that 503 may come straight away.
+A night that kept a write waiting for two minutes would be thrown away, and tried again.
+
+These run the built server through a night of 50,000 offers. They were measured in January 2027, on
+4 cores that had other work too.
 
 | Script | The night | The exchange took |
 |-|-|-|
-| test/largest.stet | Each offer has 20 wishes | About 4 seconds and 400 MB |
-| slow/full_pages.sh | Each swap finishes a page of 50 stickers | About 6 seconds and 850 MB, with 2.5 million copies stored |
-| test/full_lists.stet | 1,700 lists of 200 wishes each have 30 doubles | About 9 seconds and 400 MB |
-| slow/full_lists.sh | The same, but each collector has 170 of their wishes | About 15 seconds and 450 MB |
+| test/largest.stet | Each offer has 20 wishes | 6 to 9 seconds and 400 MB |
+| slow/full_pages.sh | Each swap finishes a page of 50 stickers | 11 to 16 seconds and 810 MB, with 2.5 million copies stored |
+| test/full_lists.stet | 1,700 lists of 200 wishes each have 30 doubles | About 17 seconds and 400 MB |
+| slow/full_lists.sh | The same, but each collector has 170 of their wishes | About 21 seconds and 460 MB |
+| slow/veterans.sh | 12,000 lists of ten sets, whose collectors each have a year of packets | About 13 seconds and 5.5 GB, with 22 million copies stored |
 
-The second also kills the server as soon as the exchange is over. All 50,000 bonuses were paid within
-a few seconds of the restart. It takes three minutes, so the gate runs the same night with pages of
+The second also kills the server as soon as the exchange is over. All 50,000 bonuses were paid about
+5 seconds after the restart. It takes eight minutes, so the gate runs the same night with pages of
 two, as test/finished_pages.stet.
 
-The slowest night of hand offers that's been tried took about 10 seconds. Each collector won 30
-stickers for one page, and still had a gap at its end.
+The slowest night that's been tried took 30 to 37 seconds. Each collector's hand offers won 30
+stickers for one page, which still had a gap at its end.
 
 Every list that isn't resting is read each night, even if its doubles then wait, and nothing limits
-their number. A night of 30,000 lists of 200 wishes took about 12 seconds and 800 MB, so at some
-150,000 the exchange would run out of time.
+their number. **Plan on at most 12,000 lists of collectors with a year of packets,** which is the most
+that's been measured. 2,000 of them took 5 seconds and 1.2 GB, so each thousand adds nearly a second
+and 450 MB. Both grow as collections do.
 
 Making an extra looks at every collector's page and awards the finished ones in one change. Other
-writes wait for that too, and it's allowed 60 seconds. In test/new_extra.stet, it finishes 100,000 pages
-of six stickers in about 2 seconds, and in slow/new_extra.sh, 50,000 pages of 50 in about 5. It has
-finished 400,000 at once. At 700,000 it went over a request's 256 MB, and was refused.
+writes wait for that just as they do for the exchange. In test/new_extra.stet, it finishes 100,000 pages
+of six stickers in about 2 seconds. In slow/new_extra.sh, it finishes 50,000 pages of 50 in about 5,
+380,000 of 26 in about 20, and 400,000 of 50 in about 35.
 
 The exchange can't use the last quarter of the server's memory, which is the machine's or
-`STET_MEMORY`. So the first night above fails in 512 MB and runs in 640 MB, and needs more as copies
-pile up.
+`STET_MEMORY`. So the first night above fails in 448 MB and runs in 512 MB, and needs more as copies
+pile up. With a crowd of large writes waiting, it has been run in 1 GB.

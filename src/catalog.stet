@@ -19,7 +19,7 @@ pub fn add_routes(edit router: http.Router<Text>) {
   writes.add(edit router, "PATCH /sets/:id", set_in_print)
 
   // This looks at every collector's page in one change, so it gets as long as the exchange does.
-  // Awarding 400,000 of them takes some 300 MB.
+  // Awarding 400,000 of them takes more than a request's usual 256 MB.
   limits = http.Options { cpu: 60s, memory: 512 << 20 }
   writes.add(edit router, "PUT /sets/:id/extras/:sticker", make_extra, limits)
 }

@@ -60,7 +60,7 @@ fn main() {
     max_body: 65_536,
     staff_role: editor_role,
 
-    // A full exchange takes a few seconds. If it were stopped for that, it would never be held.
+    // A full exchange takes many seconds. If it were stopped for that, it would never be held.
     max_background_slice: 60s,
     max_long_running: writes.max_at_once,
   }

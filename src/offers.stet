@@ -13,7 +13,7 @@ import ./writes
 // A want list's doubles fill the places that are left.
 pub const max_offers_each = 30
 
-// A night's exchange is saved as one change, so this keeps it to a few seconds.
+// A night's exchange is saved as one change, so this keeps it well inside a minute.
 pub const max_offers = 50_000
 
 // Offers lapse, so that those of collectors who have stopped playing don't fill the exchange.
