@@ -109,7 +109,7 @@ fn main() {
 
   midnight = Moment.from_seconds(Clock.now().seconds() + 3)  // A zone's offset is in whole seconds.
   server = start(midnight, megabytes: 1024)
-  _ = Timer.sleep(max(midnight - Clock.now(), 0s) + 200ms)
+  _ = Timer.sleep(max(midnight - Clock.now(), 0s) + 500ms)
   _ = tasks.all(
     () => read_and_freeze(server, edna),
     () => tasks.map_index(waves.size, at => {
