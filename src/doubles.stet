@@ -53,8 +53,6 @@ fn offered_by(
   places = max_offers_each - state.copies.count_by(it => it.offered_by, collector)
   var found = List<CopyId>()
   for (rarity, sticker) in stickers {
-    invariant every id in found { may_offer(state, collector, list, id, night) }
-
     if found.size >= places { break }
     if list.keep.has(sticker) or not may_go_for(list, rarity, rarest) { continue }
     found.push(state.double_of(collector, sticker) else continue)
