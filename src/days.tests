@@ -1,7 +1,10 @@
 // The machine's clock can be wrong, and later be put right. Dates then go backwards, but whatever
 // is shown oldest first has to stay in the order that it really happened.
 import server/scenarios { day, kill, move_clock, start, TestClient, wait }
-import ./scenes { deal, log_in, offer, pass_midnight, sign_up, three_in_a_circle, with_server }
+import ./birds { holding, with_birds }
+import ./scenes {
+  deal, log_in, offer, pass_midnight, sign_up, spares, three_in_a_circle, with_server,
+}
 
 with scenarios
 
@@ -79,5 +82,20 @@ test "whatever the clock says, offers queue in the order that they were made" (n
       expect fields(ann, "/offers?sticker=owl&", "", "card.serial") == queue
       move_clock(-day * night.days_ahead)
     }
+  })
+}
+
+test "a date whose exchange was held early has none at its real midnight" {
+  with_birds(() => {
+    (ann, bob) = (holding("ann", "owl/1"), holding("bob", "wren/1"))
+    pass_midnight()
+    move_clock(-day)
+    wait(5s)
+    _ = (offer(ann, "owl/1", ["wren"]), offer(bob, "wren/1", ["owl"]))
+
+    pass_midnight()
+    expect spares(ann) == "owl/1" and spares(bob) == "wren/1"
+    pass_midnight()
+    expect spares(ann) == "wren/1" and ann.get("/morning").text_at("swaps.0.night") == "2027-03-03"
   })
 }

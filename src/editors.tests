@@ -57,6 +57,18 @@ test "removing an unknown name stops the server from starting" {
   })
 }
 
+test "a start that an unknown name stops has already added its new editor" {
+  with_server(() => {
+    since = checkpoint()
+    start(["REMOVE_EDITOR=edan", "EDITOR_NAME=flo", "EDITOR_PASSWORD=flo password"])
+    expect not program_is_running() and since.exit_codes().last() == 2
+    start(["REMOVE_EDITOR=", "EDITOR_NAME=edna", "EDITOR_PASSWORD=edna password"])
+    for name in ["flo", "edna"] {
+      expect log_in(name).post("/sets", set_json(name, [name])).status() == 201
+    }
+  })
+}
+
 test "removing an ordinary collector changes nothing" {
   with_server(() => {
     publish_birds()

@@ -1,5 +1,6 @@
 import tasks
 import server/scenarios { checkpoint, day, kill, move_clock, start, stored_rows, wait }
+import ./birds { holding, with_birds }
 import ./scenes {
   deal, editor, log_in, offer, pass_midnight, set_json, sign_up, spares, three_in_a_circle,
   with_server,
@@ -188,5 +189,17 @@ test "an offer whose last night passed while the server was down isn't traded" {
     wait(5s)
     expect stored_rows("swaps").is_empty()
       and log_in("ann").get("/offers").int_at("items.size") == 0
+  })
+}
+
+test "a collector's offers don't make room for each other" {
+  with_birds(() => {
+    (ann, bob, cy) =
+      (holding("ann", "owl/1 owl/2"), holding("bob", "wren/1"), holding("cy", "rook/1"))
+    _ = (offer(ann, "owl/1", ["wren", "rook"]), offer(ann, "owl/2", ["wren"]))
+    _ = (offer(bob, "wren/1", ["owl"]), offer(cy, "rook/1", ["owl"]))
+    pass_midnight()
+    expect spares(ann) == "owl/2 wren/1" and spares(bob) == "owl/1" and spares(cy) == "rook/1"
+    expect ann.get("/offers").int_at("items.size") == 2
   })
 }

@@ -1,7 +1,7 @@
 // Scenes of extras, which are made in catalog.stet and matter to albums and bonuses.
 import tasks
 import server/scenarios { anonymous, kill, move_clock, Reply, start, stored_rows, TestClient, wait }
-import ./birds { holding, publish, with_set }
+import ./birds { holding, publish, with_birds, with_set }
 import ./scenes { editor, offer, pass_midnight, refusal, set_json, sign_up, spares }
 
 with scenarios
@@ -216,5 +216,21 @@ test "making an extra changes no copy, offer or list, and it's traded like any o
     pass_midnight()
     expect spares(ann) == "kakapo/1" and spares(bob) == "kakapo/2 kakapo/3 owl/1"
     expect ann.get("/spares").json_at("items.0.fills_a_gap") == "true"
+  })
+}
+
+test "a list can take a set's extra in place of the sticker that its page needs" {
+  with_birds(() => {
+    expect make_extra("kakapo").status() == 200
+    ann = holding("ann", "owl/1/pasted wren/1/pasted rook/1/pasted heron/1/pasted owl/2")
+    (bob, cy) = (holding("bob", "nightjar/1"), holding("cy", "kakapo/1"))
+    _ = ann.put("/wants", `{"wishes":["set:birds"],"paste_on_arrival":true}`)
+    expect offer(bob, "nightjar/1", ["owl"]).status() == 200
+    expect offer(cy, "kakapo/1", ["owl"]).status() == 200
+
+    pass_midnight()
+    expect spares(cy) == "owl/2" and spares(bob) == "nightjar/1"
+    page = ann.get("/album/birds")
+    expect page.int_at("slots.5.serial") == 1 and progress(page) == "1 unearned"
   })
 }

@@ -1,5 +1,6 @@
-import server/scenarios
-import ./scenes { deal, pass_midnight, sign_up, three_in_a_circle, with_server }
+import server/scenarios { day, kill, move_clock, start, wait }
+import ./birds { holding, publish, with_birds }
+import ./scenes { deal, offer, pass_midnight, sign_up, three_in_a_circle, with_server }
 
 with scenarios
 
@@ -34,5 +35,25 @@ test "someone who's been away can go back through the mornings that had news" {
     first = ann.get("/morning?date=2027-03-02")
     expect first.int_at("swaps.size") == 1 and first.json_at("earlier") == "null"
     expect ann.get("/morning?date=2027-02-30").status() == 400
+  })
+}
+
+test "after missed midnights, a swap has the day of the restart and a bonus keeps its own" {
+  with_birds(() => {
+    _ = publish("moth", 1)
+    (ann, bob) = (holding("ann", "owl/1 moth-0/1"), holding("bob", "wren/1"))
+    _ = (offer(ann, "owl/1", ["wren"]), offer(bob, "wren/1", ["owl"]))
+    expect ann.post("/copies/moth-0/1/paste", "").status() == 200
+    kill()
+    move_clock(day * 3)
+    start([])
+    wait(5s)
+
+    today = ann.get("/morning")
+    expect today.text_at("date") == "2027-03-04" and today.int_at("swaps.size") == 1
+    expect today.json_at("bonuses") == "[]" and today.text_at("earlier") == "2027-03-02"
+    earlier = ann.get("/morning?date=2027-03-02")
+    expect earlier.json_at("swaps") == "[]"
+    expect earlier.json_at("bonuses") == `[{"set":"moth","points":100}]`
   })
 }

@@ -1,5 +1,6 @@
 import server/scenarios { day, move_clock, TestClient }
-import ./scenes { deal, offer, refusal, sign_up, with_server }
+import ./birds { holding, with_birds }
+import ./scenes { deal, log_in, offer, pass_midnight, refusal, sign_up, with_server }
 
 with scenarios
 
@@ -76,5 +77,24 @@ test "a collector can offer 30 spares at once" {
     for serial in 1..=30 { expect offer(ann, "owl/{serial}", ["wren"]).status() == 200 }
     expect refusal(offer(ann, "owl/31", ["wren"])) == "409 too_many_offers"
     expect offer(ann, "owl/30", ["rook"]).status() == 200
+  })
+}
+
+test "sending an offer again starts its 30 nights again, unless that's refused" {
+  with_birds(() => {
+    ann = holding("ann", "owl/1 owl/2")
+    for spare in ["owl/1", "owl/2"] { expect offer(ann, spare, ["wren"]).status() == 200 }
+    move_clock(day * 9)
+    pass_midnight()
+    expect offer(ann, "owl/1", ["wren"]).text_at("offer.last_night") == "2027-04-10"
+    expect refusal(offer(ann, "owl/2", ["dodo"])) == "400 unknown_sticker"
+
+    // These are 30 and 31 March.
+    move_clock(day * 18)
+    pass_midnight()
+    expect ann.get("/offers").int_at("items.size") == 2
+    pass_midnight()
+    left = log_in("ann").get("/offers")
+    expect left.int_at("items.size") == 1 and left.int_at("items.0.card.serial") == 1
   })
 }
