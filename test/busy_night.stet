@@ -5,8 +5,8 @@ import exec
 import json { Json }
 import tasks
 import web
-import ./driver { call, send, set_id, set_json, start, sticker_id, stop, wishing_for }
-import ./market { fill_the_exchange, unoffered }
+import ./driver { call, send, set_id, set_json, start, sticker_id, stop, unoffered, wishing_for }
+import ./market { fill_the_exchange }
 import ../src/state { Slug }
 
 data Write { by: read web.Client, method: Text, path: Url, body: Text = "", status: u16 }
@@ -24,7 +24,7 @@ fn open_packet(collector: web.Client) -> List<Url> {
 
 fn every_write(edna: web.Client, zoe: web.Client, yan: web.Client, xia: web.Client) -> List<Write> {
   spares = open_packet(zoe)
-  lacked = unoffered().filter(wish => not spares.any(path => Str(path).contains(wish)))
+  lacked = unoffered(19).filter(wish => not spares.any(path => Str(path).contains(wish)))
   set: Url = "/sets/{set_id(0)}"
   [
     Write { by: xia, method: "POST", path: "/join", body: driver.login_of("will"), status: 201 },

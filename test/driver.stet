@@ -14,6 +14,11 @@ pub const bonus = 1_000_000
 pub fn set_id(number: Int) -> Slug { "set-{number.zero_pad(28)}" }
 pub fn sticker_id(number: Int) -> Slug { "sticker-{number.zero_pad(24)}" }
 
+// Returns so many stickers from the end of the last sets, which no sample collector offers.
+pub fn unoffered(count: Int) -> List<Slug> {
+  List.filled_by(count, i => sticker_id(set_count * 50 - 1 - i))
+}
+
 // Starts the server in a zone where midnight falls at this moment.
 pub fn start(midnight: Moment, megabytes: Int? = none) -> exec.Child {
   at = time.time_of_day(midnight)
@@ -102,14 +107,6 @@ pub fn publish_sets(size: Int) -> web.Client {
   api = log_in("edna")
   for number in 0..set_count { _ = call(api, "POST", "/sets", set_json(number, size), 201) }
   api
-}
-
-// For writing the packets of earlier days to the store.
-pub data SlowClock { behind: Duration }
-
-pub SlowClock is Clock {
-  fn now(self) -> Moment { Clock.now() - @behind }
-  forward monotonic, monotonic_micros
 }
 
 data Offers is Json { items: List<json.RawJson> }

@@ -6,16 +6,11 @@
 // but the collector has one copy of each, which is the slowest kind. Nobody offers the others.
 import exec
 import json { Json }
-import settings
 import tasks
 import web
-import zone { Zone }
-import server/rules
-import server/saved_state { Tx }
-import ./driver { call, set_count, SlowClock, start, sticker_id, stop }
-import ../src/days
-import ../src/draw { Seed }
-import ../src/state { Collector, CopyId, database, Slug, State, StickerCopy, WantList }
+import ./driver { call, start, sticker_id, stop, unoffered }
+import ./sample { collector_name, Found, Game, Turn }
+import ../src/state { CopyId, Slug, WantList }
 
 // The collectors stand in four rings, and each wants the doubles of the next one.
 const collectors = 1_700
@@ -36,76 +31,53 @@ fn copy_at(number: Int, at: Int) -> CopyId {
 
 // The commons come before the rares, or all 30 doubles would have the same 20 wishes.
 fn wishes_of(number: Int, singles: Int) -> List<Slug> {
-  List.filled_by(170, i => if i < singles { sticker_at(number, 60 + i) } else { unoffered(i) })
+  List.filled_by(singles, i => sticker_at(number, 60 + i))
+    + unoffered(170)[singles..]
     + List.filled_by(15, i => sticker_at(number, 31 + 2 * i))
     + List.filled_by(15, i => sticker_at(number, 30 + 2 * i))
 }
 
-fn unoffered(at: Int) -> Slug { sticker_id(set_count * 50 - 1 - at) }
-
 // A request with these is nearly as long as it can be.
 fn repeated(wishes: List<Slug>) -> List<Slug> { List.filled(8, wishes).flat_map(all => all) }
 
-fn kept() -> List<Text> { List.filled_by(200, i => Text(unoffered(i))) }
+fn kept() -> List<Text> { unoffered(200).map(id => Text(id)) }
 
-// On the last day, the collector saves their list too.
-fn play_a_day(edit state: State, tx: Tx, number: Int, days_ago: Int, singles: Int) {
-  (owner, today) = (tx.user_id, days.date_at(tx.now))
-  packet = List.filled_by(5, i => copy_at(number, days_ago * 5 + i))
-  for id in packet {
-    state.copies.insert(id, StickerCopy { owner, finder: owner, found_on: today })
-  }
-
-  state.packets.insert((owner, today), packet)
-  if days_ago > 0 { return }
-
-  state.collectors.insert(owner, Collector { name: "collector {number}", seed: Seed(0) })
-  wishes = wishes_of(number, singles)
-  state.wants.insert(owner, WantList {
+fn list_for(turn: Turn, singles: Int) -> WantList {
+  wishes = wishes_of(turn.number, singles)
+  WantList {
     written: repeated(wishes).join(" "),
     stickers: wishes,
     keep: kept(),
     paste_on_arrival: true,
-    last_night: days.date_after(tx.now, 30),
-  })
+    last_night: turn.last_night(),
+  }
 }
 
-// Signing up this many collectors would take hours, so this writes them to the store.
-fn open_packets(days_ago: Int, singles: Int) {
-  store = database.open()
-  operator = store.operator()
-  with saved_state.Store = take store, settings.Given = settings.give(Zone.new_utc()) {
-    _ = tasks.map_index(collectors, 200, number => {
-      database.change(rules.no_caller(), (state, tx) => {
-        tx.skip_proof()  // This is sample data. The rules still check it.
-        tx.act_for(operator, number.zero_pad(32))
-        play_a_day(edit state, tx, number, days_ago, singles)
-      })
+// Each collector has opened a packet a day, and saved their list today.
+fn fill_the_lists(singles: Int) {
+  var game = Game(collectors)
+  for days_ago in reverse 0..(60 + singles) / 5 {
+    game.play_a_day(days_ago, (state, _, turn) => {
+      packet = List.filled_by(5, i => Found { id: copy_at(turn.number, days_ago * 5 + i) })
+      turn.open_packet(edit state, packet)
+      if days_ago == 0 { state.wants.insert(turn.collector, list_for(turn, singles)) }
     })
-
-    database.close()
   }
-}
 
-fn swaps_saved() -> Int {
-  with saved_state.Store = database.open(), settings.Given = settings.give(Zone.new_utc()) {
-    swaps = database.state().swaps.size()
-    database.close()
-    swaps
-  }
+  game.close()
 }
 
 data Holder is Json { owner: Text }
 
 fn is_held(api: web.Client) -> Bool {
-  api.get_json<Holder>("/copies/{sticker_id(0)}/2").owner != "collector 0"
+  api.get_json<Holder>("/copies/{sticker_id(0)}/2").owner != collector_name(0)
 }
 
 fn play_during_the_night(api: web.Client, zoe: web.Client, yan: web.Client) {
   _ = tasks.map_index(4, turn => {
     match turn {
       0 => {
-        _ = call(zoe, "PUT", "/wants", driver.wishing_for([unoffered(0)]), 200)
+        _ = call(zoe, "PUT", "/wants", driver.wishing_for(unoffered(1)), 200)
       }
       1 => { _ = call(zoe, "POST", "/packet", "", 201) }
       2 => { _ = call(yan, "POST", "/logout", "", 204) }
@@ -136,9 +108,7 @@ fn main() {
   api = driver.publish_sets(50)
   (zoe, yan) = (driver.join("zoe"), driver.join("yan"))
   stop(server)
-  for days_ago in reverse 0..(60 + singles) / 5 {
-    with Clock = SlowClock { behind: 24h * days_ago } { open_packets(days_ago, singles) }
-  }
+  fill_the_lists(singles)
 
   midnight = Clock.now() + 2s
   server = start(midnight)
@@ -157,6 +127,6 @@ fn main() {
 
   // Most lists' last doubles had to wait, so the rings could only go round 29 times.
   _ = exec.stop(server, :kill, 0s)
-  swaps = swaps_saved()
+  swaps = sample.saved().swaps.size()
   if swaps != collectors * 29 { panic("there were {swaps} swaps") }
 }

@@ -5,8 +5,9 @@ import exec
 import json { Json }
 import tasks
 import web
-import ./driver { call, set_count, set_json, start, sticker_id, stop }
-import ./market { fill_the_exchange, unoffered }
+import ./driver { call, set_count, set_json, start, sticker_id, stop, unoffered }
+import ./market { fill_the_exchange }
+import ./sample { collector_name }
 
 // These accounts save the same 63 KB list 8,000 times between them, with a new key each time.
 fn flood_with_keys(name: Str, accounts: Int) {
@@ -35,7 +36,7 @@ fn main() {
   server = start(far_off, megabytes: 1024)
   packet = call(api, "POST", "/packet", "", 201)
   card = packet.at("stickers").item(0)
-  wishes = unoffered().filter(wish => not packet.root().json().contains(wish))
+  wishes = unoffered(19).filter(wish => not packet.root().json().contains(wish))
   offer = json.object().put("wishes", wishes).finish()
   full = call(
     api,
@@ -62,7 +63,7 @@ fn main() {
   _ = exec.stop(server, :kill, 0s)
   server = start(midnight, megabytes: 1024)
   moved = call(api, "GET", "/copies/{sticker_id(5)}/1", "", 200)
-  if moved.at("owner").text() != "collector 0" { panic("the copy went to the wrong collector") }
+  if moved.at("owner").text() != collector_name(0) { panic("the copy went to the wrong collector") }
   circle = moved.at("travels").at("items").item(0).at("circle").text()
   _ = call(api, "GET", "/circles/{circle}?limit=200", "", 200)
   stop(server)

@@ -4,11 +4,11 @@
 import io
 import settings
 import zone { Zone }
-import server/saved_state
+import ./sample
 import ./year
 import ../src/days
 import ../src/doubles
-import ../src/state { database, State }
+import ../src/state { State }
 
 fn time_of(work: fn() -> Int) -> Duration {
   began = Clock.monotonic()
@@ -34,11 +34,7 @@ fn compare_times(state: State) {
 fn main() {
   for in_print in [1, 7, 50] {
     _ = year.play(30, in_print)
-    with saved_state.Store = database.open(), settings.Given = settings.give(Zone.new_utc()) {
-      compare_times(database.state())
-      database.close()
-    }
-
+    with settings.Given = settings.give(Zone.new_utc()) { compare_times(sample.saved()) }
     io.remove_tree("data")
   }
 }

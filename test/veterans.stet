@@ -1,23 +1,19 @@
 // Runs the built server through a night of want lists, whose COLLECTORS have played for a year.
 import codec
 import exec
-import settings
 import sha256
-import tasks
-import zone { Zone }
-import server/saved_state { Tx }
-import ./driver { call, NewSet, set_id, SlowClock, start, sticker_id, stop }
+import ./driver { call, start }
+import ./sample { collector_number }
 import ./year
-import ../src/state { Collector, CopyId, database, Rarity, State, Sticker, StickerCopy, WantList }
 
-// Returns how many swaps were saved, and a checksum of who got which copy.
-fn swaps_saved() -> Text {
-  with saved_state.Store = database.open(), settings.Given = settings.give(Zone.new_utc()) {
-    swaps = database.state().swaps.all().to_list()
-    database.close()
-    moves = swaps.map((((id, _), swap)) => "{id.sticker}/{id.serial} {swap.to}")
-    "{swaps.size} {codec.hex(sha256.sha256(moves.join(" "))[..8])}"
-  }
+// Returns how many swaps were saved, and a checksum of who got which copy. A collector is written
+// as the older build's sample data had them.
+fn digest_of_swaps() -> Text {
+  moves = sample.saved().swaps.all().to_list().map((((id, _), swap)) => {
+    "{id.sticker}/{id.serial} {collector_number(swap.to).zero_pad(32)}"
+  })
+
+  "{moves.size} {codec.hex(sha256.sha256(moves.join(" "))[..8])}"
 }
 
 // These came from a build that looked at every copy of every collector.
@@ -41,7 +37,7 @@ fn main() {
   Console.print("the exchange was over {took} after it began")
 
   _ = exec.stop(server, :kill, 0s)
-  swaps = swaps_saved()
+  swaps = digest_of_swaps()
   Console.print("swaps: {swaps}")
   if known_swaps(collectors) is some(known) and swaps != known { panic("the swaps are different") }
   if took > 30s { panic("the exchange took over half of its time") }

@@ -2,16 +2,10 @@
 // pasted their first copy of all but the legendaries, and listed ten sets.
 import json
 import random
-import settings
-import tasks
 import web
-import zone { Zone }
-import server/rules
-import server/saved_state { Tx }
-import ./driver { call, NewSet, set_id, SlowClock, start, sticker_id, stop }
-import ../src/days
-import ../src/draw { Seed }
-import ../src/state { Collector, CopyId, database, Rarity, State, Sticker, StickerCopy, WantList }
+import ./driver { call, NewSet, set_id, start, sticker_id, stop }
+import ./sample { Found, Game, Turn }
+import ../src/state { CopyId, Rarity, State, Sticker, WantList }
 
 const set_count = 50
 const set_size = 20
@@ -49,53 +43,36 @@ fn Press.draw(edit self) -> Drawn {
   Drawn { id: CopyId { sticker: sticker.id, serial }, rarity: sticker.rarity }
 }
 
-fn open_packet(edit state: State, tx: Tx, packet: [Drawn]) {
-  (owner, today) = (tx.user_id, days.date_at(tx.now))
-  for drawn in packet {
-    is_pasted = drawn.rarity is not :legendary and not state.has_pasted(owner, drawn.id.sticker)
-    state.copies.insert(drawn.id, StickerCopy {
-      owner,
-      finder: owner,
-      found_on: today,
-      place: if is_pasted { :pasted } else { :loose },
-    })
-  }
-
-  state.packets.insert((owner, today), packet.map(drawn => drawn.id))
-}
-
-fn save_list(edit state: State, tx: Tx, number: Int) {
-  sets = List.filled_by(10, i => (number + i) % set_count)
-  state.collectors.insert(tx.user_id, Collector { name: "collector {number}", seed: Seed(0) })
-  state.wants.insert(tx.user_id, WantList {
-    written: sets.map(set => "set:{set_id(set)}").join(" "),
-    stickers: sets.flat_map(stickers_of).map(sticker => sticker.id),
-    last_night: days.date_after(tx.now, 30),
+// A copy is pasted if it's the collector's first of its sticker, and isn't legendary.
+fn sort_out(state: State, collector: Str, packet: [Drawn]) -> List<Found> {
+  List.filled_by(packet.size, at => {
+    Drawn { id, rarity } = packet[at]
+    is_first = not state.has_pasted(collector, id.sticker)
+      and not packet[..at].any(earlier => earlier.id.sticker == id.sticker)
+    Found { id, place: if is_first and rarity is not :legendary { :pasted } else { :loose } }
   })
 }
 
-// Playing for a year would take a year, so this writes it to the store.
-fn open_packets(collectors: Int, in_print: Int) {
-  var store = database.open()
-  operator = store.operator()
-  with settings.Given = settings.give(Zone.new_utc()) {
-    var press = Press(in_print)
-    for days_ago in reverse 0..365 {
-      packets = List.filled_by(collectors, _ => List.filled_by(5, _ => press.draw()))
-      with Clock = SlowClock { behind: 24h * days_ago }, saved_state.Store = edit store {
-        _ = tasks.map_index(collectors, 200, number => {
-          database.change(rules.no_caller(), (state, tx) => {
-            tx.skip_proof()  // This is sample data. The rules still check it.
-            tx.act_for(operator, number.zero_pad(32))
-            open_packet(edit state, tx, packets[number])
-            if days_ago == 0 { save_list(edit state, tx, number) }
-          })
-        })
-      }
-    }
-
-    with saved_state.Store = take store { database.close() }
+fn list_for(turn: Turn) -> WantList {
+  sets = List.filled_by(10, i => (turn.number + i) % set_count)
+  WantList {
+    written: sets.map(set => "set:{set_id(set)}").join(" "),
+    stickers: sets.flat_map(stickers_of).map(sticker => sticker.id),
+    last_night: turn.last_night(),
   }
+}
+
+fn fill_the_year(collectors: Int, in_print: Int) {
+  var game = Game(collectors), press = Press(in_print)
+  for days_ago in reverse 0..365 {
+    packets = List.filled_by(collectors, _ => List.filled_by(5, _ => press.draw()))
+    game.play_a_day(days_ago, (state, _, turn) => {
+      turn.open_packet(edit state, sort_out(state, turn.collector, packets[turn.number]))
+      if days_ago == 0 { state.wants.insert(turn.collector, list_for(turn)) }
+    })
+  }
+
+  game.close()
 }
 
 // Makes the game, whose packets come from the first `in_print` sets, and returns the editor's
@@ -109,6 +86,6 @@ pub fn play(collectors: Int, in_print: Int = set_count) -> web.Client {
   }
 
   stop(server)
-  open_packets(collectors, in_print)
+  fill_the_year(collectors, in_print)
   api
 }
