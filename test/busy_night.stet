@@ -2,11 +2,11 @@
 // ones. It has 1 GB. The exchange has to be saved on its first try, and each write be made once
 // after it.
 import exec
-import json { Json }
 import tasks
 import web
 import ./driver { call, send, set_id, set_json, start, sticker_id, stop, unoffered, wishing_for }
-import ./market { fill_the_exchange }
+import ./market { fill_the_exchange, traded_copy }
+import ./night { count_listed, has_travelled }
 import ../src/state { Slug }
 
 data Write { by: read web.Client, method: Text, path: Url, body: Text = "", status: u16 }
@@ -54,13 +54,6 @@ fn crowd(by: web.Client) -> List<Write> {
   List.filled(900, Write { by, method: "PUT", path: "/wants", body, status: 400 })
 }
 
-data CopyView is Json { travels: Page }
-data Page is Json { items: List<json.RawJson> }
-
-fn is_held(api: web.Client) -> Bool {
-  not api.get_json<CopyView>("/copies/{sticker_id(5)}/1").travels.items.is_empty()
-}
-
 // A write may get a 503 once it has waited five seconds. If that had changed anything, a packet
 // wouldn't get its 201 when it's sent again.
 fn send_until_taken(write: Write) -> u16 {
@@ -75,7 +68,7 @@ fn send_at_once(writes: [Write], api: web.Client) {
   _ = tasks.map(writes, write => {
     status = send_until_taken(write)
     if status != write.status { panic("{write.method} {Str(write.path)} got {status}") }
-    if not is_held(api) {
+    if not has_travelled(api, traded_copy()) {
       panic("a write went ahead of the exchange, which lost that try")
     }
   })
@@ -84,7 +77,7 @@ fn send_at_once(writes: [Write], api: web.Client) {
 // Freezing the server makes it a long night on any machine, and long enough for a 503.
 fn read_and_freeze(server: exec.Child, api: web.Client) {
   _ = Timer.sleep(1s)
-  if is_held(api) { panic("a read waited for the exchange") }
+  if has_travelled(api, traded_copy()) { panic("a read waited for the exchange") }
   _ = Exec.signal(server, :stop, group: false)
   _ = Timer.sleep(31s)
   _ = Exec.signal(server, :cont, group: false)
@@ -107,11 +100,9 @@ fn main() {
 
   stop(server)
 
-  midnight = Moment.from_seconds(Clock.now().seconds() + 3)  // A zone's offset is in whole seconds.
-  server = start(midnight, megabytes: 1024)
-  _ = Timer.sleep(max(midnight - Clock.now(), 0s) + 500ms)
+  tonight = night.begin(megabytes: 1024)
   _ = tasks.all(
-    () => read_and_freeze(server, edna),
+    () => read_and_freeze(tonight.server, edna),
     () => tasks.map_index(waves.size, at => {
       _ = Timer.sleep(300ms * at)
       send_at_once(waves[at], edna)
@@ -119,10 +110,10 @@ fn main() {
   )
 
   // What was accepted is on the disk.
-  _ = exec.stop(server, :kill, 0s)
-  server = start(midnight)
+  tonight.kill_server()
+  server = start(tonight.midnight)
   _ = call(zoe, "GET", "/wants", "", 200)
-  if zoe.get_json<Page>("/offers").items.size != 1 { panic("only Zoe's offer should be left") }
-  if zoe.get_json<Page>("/spares").items.size != 4 { panic("Zoe's paste was lost") }
+  if count_listed(zoe, "/offers") != 1 { panic("only Zoe's offer should be left") }
+  if count_listed(zoe, "/spares") != 4 { panic("Zoe's paste was lost") }
   stop(server)
 }

@@ -108,15 +108,3 @@ pub fn publish_sets(size: Int) -> web.Client {
   for number in 0..set_count { _ = call(api, "POST", "/sets", set_json(number, size), 201) }
   api
 }
-
-data Offers is Json { items: List<json.RawJson> }
-
-// Waits until every offer has been filled.
-pub fn await_exchange(api: web.Client, midnight: Moment) {
-  while not api.get_json<Offers>("/offers?limit=1").items.is_empty() {
-    if Clock.now() > midnight + 120s { panic("the exchange didn't finish") }
-    _ = Timer.sleep(100ms)
-  }
-
-  Console.print("the exchange was over {Clock.now() - midnight} after midnight")
-}

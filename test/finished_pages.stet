@@ -1,10 +1,10 @@
 // Runs the built server through a night on which each of 50,000 swaps finishes a page, and kills it
 // while it's paying the bonuses. PAGE_SIZE is the number of stickers on a page.
-import exec
 import json { Json }
 import web
 import server/saved_state { Tx }
 import ./driver { call, set_count, start, sticker_id, stop }
+import ./night { is_every_offer_filled }
 import ./sample { Found, Game, Turn }
 import ../src/offers { max_offers }
 import ../src/state { CopyId }
@@ -59,15 +59,10 @@ fn main() {
   stop(server)
   fill_the_albums(page_size)
 
-  midnight = Clock.now() + 2s
-  server = start(midnight)
-
-  // A large store may not be open by midnight, and then the night begins once it is.
-  began = max(midnight, Clock.now())
-  driver.await_exchange(api, began)
-
-  _ = exec.stop(server, :kill, 0s)
-  server = start(midnight)
+  tonight = night.begin()
+  tonight.await_end(120s, () => is_every_offer_filled(api))
+  tonight.kill_server()
+  server = start(tonight.midnight)
   restarted = Clock.now()
   while leaderboard(api).count(leader => leader.points == 5 * driver.bonus) < collectors {
     if Clock.now() > restarted + 5m { panic("the bonuses weren't each paid once") }

@@ -4,12 +4,12 @@
 //
 // Each list begins with 170 wishes that are passed over. The first SINGLES of them are on offer,
 // but the collector has one copy of each, which is the slowest kind. Nobody offers the others.
-import exec
-import json { Json }
+import json
 import tasks
 import web
 import ./driver { call, start, sticker_id, stop, unoffered }
-import ./sample { collector_name, Found, Game, Turn }
+import ./night { has_travelled, Night }
+import ./sample { Found, Game, Turn }
 import ../src/state { CopyId, Slug, WantList }
 
 // The collectors stand in four rings, and each wants the doubles of the next one.
@@ -67,11 +67,8 @@ fn fill_the_lists(singles: Int) {
   game.close()
 }
 
-data Holder is Json { owner: Text }
-
-fn is_held(api: web.Client) -> Bool {
-  api.get_json<Holder>("/copies/{sticker_id(0)}/2").owner != collector_name(0)
-}
+// The exchange trades this copy of collector 0's.
+fn first_double() -> CopyId { copy_at(0, 1) }
 
 fn play_during_the_night(api: web.Client, zoe: web.Client, yan: web.Client) {
   _ = tasks.map_index(4, turn => {
@@ -84,37 +81,31 @@ fn play_during_the_night(api: web.Client, zoe: web.Client, yan: web.Client) {
       else => { _ = driver.log_in("yan") }
     }
 
-    if not is_held(api) {
+    if not has_travelled(api, first_double()) {
       panic("a write went ahead of the exchange, which lost that try")
     }
   })
 }
 
-fn read_until_held(api: web.Client, began: Moment) {
-  while not is_held(api) {
+fn read_until_over(tonight: Night, api: web.Client) {
+  tonight.await_end(60s, () => {
     asked = Clock.now()
-    if asked > began + 60s { panic("the exchange didn't finish in time") }
     _ = api.get_json<json.RawJson>("/sets?limit=1")
     if Clock.now() > asked + 5s { panic("a read had to wait") }
-    _ = Timer.sleep(100ms)
-  }
-
-  Console.print("the exchange was over {Clock.now() - began} after it began")
+    has_travelled(api, first_double())
+  })
 }
 
 fn main() {
   singles = Env.get("SINGLES")?.to_int() else 0
-  var server = start(Clock.now() + 12h)
+  server = start(Clock.now() + 12h)
   api = driver.publish_sets(50)
   (zoe, yan) = (driver.join("zoe"), driver.join("yan"))
   stop(server)
   fill_the_lists(singles)
 
-  midnight = Clock.now() + 2s
-  server = start(midnight)
-  began = max(midnight, Clock.now())
-  _ = Timer.sleep(began + 500ms - Clock.now())
-  _ = tasks.all(() => read_until_held(api, began), () => play_during_the_night(api, zoe, yan))
+  tonight = night.begin()
+  _ = tasks.all(() => read_until_over(tonight, api), () => play_during_the_night(api, zoe, yan))
 
   _ = call(zoe, "POST", "/packet", "", 200)
   spares = call(zoe, "GET", "/spares", "", 200).at("items").items().count()
@@ -126,7 +117,7 @@ fn main() {
   _ = call(api, "GET", "/wants", "", 200)
 
   // Most lists' last doubles had to wait, so the rings could only go round 29 times.
-  _ = exec.stop(server, :kill, 0s)
+  tonight.kill_server()
   swaps = sample.saved().swaps.size()
   if swaps != collectors * 29 { panic("there were {swaps} swaps") }
 }

@@ -1,12 +1,12 @@
 // Runs the built server at its limits: 500 sets of 50 stickers, and a night on which 50,000 offers
 // of 20 wishes are all swapped, in 1 GB and after a flood of idempotency keys. It prints how long
 // each step takes.
-import exec
-import json { Json }
+import json
 import tasks
 import web
 import ./driver { call, set_count, set_json, start, sticker_id, stop, unoffered }
-import ./market { fill_the_exchange }
+import ./market { fill_the_exchange, traded_copy }
+import ./night { is_every_offer_filled }
 import ./sample { collector_name }
 
 // These accounts save the same 63 KB list 8,000 times between them, with a new key each time.
@@ -55,14 +55,11 @@ fn main() {
   _ = call(driver.join("zoe"), "POST", "/packet", "", 201)
   stop(server)
 
-  midnight = Clock.now() + 2s
-  server = start(midnight, megabytes: 1024)
-  driver.await_exchange(api, midnight)
-
-  // It's really on the disk.
-  _ = exec.stop(server, :kill, 0s)
-  server = start(midnight, megabytes: 1024)
-  moved = call(api, "GET", "/copies/{sticker_id(5)}/1", "", 200)
+  tonight = night.begin(megabytes: 1024)
+  tonight.await_end(90s, () => is_every_offer_filled(api))
+  tonight.kill_server()
+  server = start(tonight.midnight, megabytes: 1024)
+  moved = call(api, "GET", "/copies/{traded_copy().sticker}/{traded_copy().serial}", "", 200)
   if moved.at("owner").text() != collector_name(0) { panic("the copy went to the wrong collector") }
   circle = moved.at("travels").at("items").item(0).at("circle").text()
   _ = call(api, "GET", "/circles/{circle}?limit=200", "", 200)

@@ -9,6 +9,9 @@ const collectors = max_offers / 5
 // The collectors stand in rings of this size, and each wants what the next one has.
 const ring = 4_000
 
+// The exchange gives this copy to collector 0.
+pub fn traded_copy() -> CopyId { CopyId { sticker: sticker_id(5), serial: 1 } }
+
 pub fn fill_the_exchange() {
   var game = Game(collectors)
   game.play_a_day(0, is_proved: true, (state, tx, turn) => {

@@ -1,8 +1,8 @@
 // Runs the built server through a night of want lists, whose COLLECTORS have played for a year.
 import codec
-import exec
 import sha256
-import ./driver { call, start }
+import ./driver { call }
+import ./night
 import ./sample { collector_number }
 import ./year
 
@@ -27,18 +27,13 @@ fn main() {
   collectors = Env.get("COLLECTORS")?.to_int() else 200
   api = year.play(collectors)
 
-  // A write is answered once the exchange is over.
-  midnight = Clock.now() + 2s
-  server = start(midnight)
-  began = max(midnight, Clock.now())
-  _ = Timer.sleep(began + 500ms - Clock.now())
+  // A write is only answered once the exchange is over, which has to be within half of its minute.
+  tonight = night.begin()
   _ = call(api, "POST", "/packet", "", 201)
-  took = Clock.now() - began
-  Console.print("the exchange was over {took} after it began")
+  tonight.check_time(30s)
+  tonight.kill_server()
 
-  _ = exec.stop(server, :kill, 0s)
   swaps = digest_of_swaps()
   Console.print("swaps: {swaps}")
   if known_swaps(collectors) is some(known) and swaps != known { panic("the swaps are different") }
-  if took > 30s { panic("the exchange took over half of its time") }
 }
