@@ -1,11 +1,4 @@
 #!/bin/sh
 # Runs test/finished_pages.stet with pages of 50 stickers, so that the albums hold 2.5 million
 # copies. That's too slow and too large for the gate. Run it from the project's top.
-set -e
-work=$(mktemp -d)
-trap 'rm -rf "$work"' EXIT
-stet build src/main.stet -o "$work/server"
-stet build test/finished_pages.stet -o "$work/script"
-cd "$work"
-port=${PORT:-8095}
-PAGE_SIZE=${PAGE_SIZE:-50} PROGRAM="$work/server" PORT=$port URL="http://127.0.0.1:$port" ./script
+PAGE_SIZE=${PAGE_SIZE:-50} slow/run.sh finished_pages
