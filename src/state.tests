@@ -185,16 +185,13 @@ test "a pasted copy never moves" {
     == rule
 }
 
-test "only its owner changes a copy, or the exchange if it's offered" {
-  rule = "only its owner changes a copy, or the exchange if it's offered"
+test "only its owner or a job changes a copy" {
+  rule = "only its owner or a job changes a copy"
   expect broken_rule("bo", state => change_copy(edit state, owl(2), held => held.place = :loose))
     == rule
   expect broken_rule("bo", state => change_copy(edit state, wren(1), held => held.place = :pasted))
     == ""
-  expect broken_rule(
-    each("ann", ""),
-    state => change_copy(edit state, wren(1), held => held.place = :pasted),
-  ) == rule
+  expect broken_rule("ann", state => set_place(edit state, wren(1), :pasted)) == rule
 }
 
 fn trade(edit state: State, anns: CopyId, bos: CopyId) {
@@ -258,8 +255,8 @@ fn change_list(edit state: State, change: fn(edit WantList)) {
   expect state.wants.update("ann", list => change(edit list))
 }
 
-test "a list only offers a double, which it doesn't keep, until it rests" {
-  rule = "only its owner changes a copy, or the exchange if it's offered"
+test "a list only offers a double that it doesn't keep, until it rests" {
+  rule = "a list only offers a double that it doesn't keep, until it rests"
   expect broken_by_double(5, _ => {}) == ""
   expect broken_by_double(4, _ => {}) == rule
   expect broken_by_double(5, state => state.wants.remove("ann")) == rule
@@ -272,7 +269,11 @@ test "a list only offers a double, which it doesn't keep, until it rests" {
     for serial in 1..=4 { put_on_offer(edit state, owl(serial), "wren") }
   }) == rule
 
-  expect broken_rule("bo", state => trade(edit state, owl(5), wren(2))) == rule
+  // Bo has no list.
+  expect broken_rule("", state => set_place(edit state, wren(1), :pasted)) == rule
+
+  expect broken_rule("bo", state => trade(edit state, owl(5), wren(2)))
+    == "only its owner or a job changes a copy"
   expect broken_rule("", state => put_on_offer(edit state, owl(5), "wren"))
     == "a job only swaps an offered copy, or lets its offer lapse"
 }
