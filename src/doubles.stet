@@ -1,4 +1,6 @@
 // Which copies a want list offers. That's worked out afresh each time, and none of it is saved.
+part doubles_facts
+
 import time { Date }
 import ./offers { max_offers_each }
 import ./state { CopyId, max_wishes, Rarity, Slug, State, WantList }
@@ -12,12 +14,22 @@ fn may_go_for(list: WantList, given: Rarity, wanted: Rarity) -> Bool {
   list.trade_down or wanted.weight <= given.weight
 }
 
-// The rarities that have been looked up so far. Each lookup reads a whole set.
+// Every rarity in this module is found through one of these. A lookup has to read the sticker's
+// whole set, so it remembers the rest of that set's rarities too.
 type Rarities { known: Map<Text, Rarity> = Map() }
 
 fn Rarities.of(edit self, state: State, sticker: Str) -> Rarity {
+  claim if (old self).are_true(state) { @are_true(state) and state.has_rarity(sticker, result) }
+
   if @known.get(sticker) is some(rarity) { return rarity }
-  for each in state.set_of(sticker).1.stickers { @known[each.id] = each.rarity }
+  (_, set) = state.set_of(sticker)
+  for done, each in set.stickers {
+    invariant if (old self).are_true(state) { @are_true(state) }
+    invariant every at in 0..done { @known.has(set.stickers[at].id) }
+
+    _ = @known.get_or_insert(each.id, each.rarity)
+  }
+
   @known.get(sticker) else panic("it's in its set")
 }
 
@@ -26,14 +38,16 @@ pub fn of_list(state: State, collector: Str, list: WantList, night: Date) -> Lis
   claim every id in result { may_offer(state, collector, list, id, night) }
 
   var rarities = Rarities {}
-  offered_by(state, edit rarities, collector, list, night)
+  of_list_using(edit rarities, state, collector, list, night)
 }
 
+// This is `of_list`, for a caller that shares its rarities among many lists.
+//
 // A collector may have thousands of spares, so this only reads their ids, and then looks at one
-// sticker's copies at a time until the places are filled.
-fn offered_by(
-  state: State,
+// sticker's copies at a time until their places are filled.
+fn of_list_using(
   edit rarities: Rarities,
+  state: State,
   collector: Str,
   list: WantList,
   night: Date,
@@ -50,10 +64,10 @@ fn offered_by(
   var stickers = spares.map(id => (rarities.of(state, id.sticker), id.sticker[..]))
   stickers.sort_by_int(((rarity, _)) => rarity.weight)
 
-  places = max_offers_each - state.copies.count_by(it => it.offered_by, collector)
+  own_places = max_offers_each - state.copies.count_by(it => it.offered_by, collector)
   var found = List<CopyId>()
   for (rarity, sticker) in stickers {
-    if found.size >= places { break }
+    if found.size >= own_places { break }
     if list.keep.has(sticker) or not may_go_for(list, rarity, rarest) { continue }
     found.push(state.double_of(collector, sticker) else continue)
   }
@@ -64,9 +78,9 @@ fn offered_by(
 // A copy that a list puts into the night's exchange.
 pub data Double { id: CopyId, wishes: List<Slug>, paste_on_arrival: Bool }
 
-// Returns the night's doubles, with each sticker's lowest serial first. They fill the places in the
-// exchange that the copies offered `by_hand` leave.
-pub fn for_night(state: State, night: Date, by_hand: [CopyId], places: Int) -> List<Double> {
+// Returns the night's doubles, with each sticker's lowest serial first. They fill the room that the
+// copies offered `by_hand` leave in an exchange of this `capacity`.
+pub fn for_night(state: State, night: Date, by_hand: [CopyId], capacity: Int) -> List<Double> {
   claim every double in result {
     is_offered(state, double.id, night) and has_its_terms(state, double)
   }
@@ -75,12 +89,12 @@ pub fn for_night(state: State, night: Date, by_hand: [CopyId], places: Int) -> L
     every i in 0..j { result[i].id != result[j].id }
   }
 
-  ids = admitted(state, night, places - by_hand.size)
+  ids = admitted(state, night, room: capacity - by_hand.size)
   if ids.is_empty() { return [] }
 
-  stickers = Set.of(by_hand.map(id => id.sticker) + ids.map(id => id.sticker))
-  on_offer = Map.of(stickers.keys(), sticker => (sticker, state.rarity(sticker)))
-  ids.keys().sorted().map(id => with_wishes(state, id, on_offer))
+  on_offer = Set.of(by_hand.map(id => id.sticker) + ids.map(id => id.sticker))
+  var rarities = Rarities {}
+  ids.keys().sorted().map(id => with_wishes(edit rarities, state, id, on_offer))
 }
 
 // The lists take turns, so that each gets its first double in before any gets its second. Within a
@@ -92,7 +106,7 @@ fn admitted(state: State, night: Date, room: Int) -> Set<CopyId> {
   for row in state.wants.all() {
     invariant every entry in queue { is_offered(state, entry.1, night) }
 
-    for turn, id in offered_by(state, edit rarities, row.key(), row.value(), night) {
+    for turn, id in of_list_using(edit rarities, state, row.key(), row.value(), night) {
       queue.push((turn, id))
     }
   }
@@ -101,48 +115,21 @@ fn admitted(state: State, night: Date, room: Int) -> Set<CopyId> {
 }
 
 // A double wishes for the first few missing stickers that it may go for and that are on offer.
-fn with_wishes(state: State, id: CopyId, on_offer: Map<Text, Rarity>) -> Double {
-  proved require every sticker, rarity in on_offer { state.rarity_in_set(sticker) == rarity }
+fn with_wishes(edit rarities: Rarities, state: State, id: CopyId, on_offer: Set<Text>) -> Double {
+  proved require rarities.are_true(state)
+  claim rarities.are_true(state)
   claim result.id == id and has_its_terms(state, result)
 
   owner = state.copies.get(id)?.owner else panic("a double is a copy")
   list = state.wants.get(owner) else panic("its owner's list offered it")
-  given = state.rarity(id.sticker)
+  given = rarities.of(state, id.sticker)
   var wishes = List<Slug>()
   for wish in list.stickers {
-    wanted = on_offer.get(wish) else continue
+    if not on_offer.has(wish) { continue }
+    wanted = rarities.of(state, wish)
     if may_go_for(list, given, wanted) and not state.has_sticker(owner, wish) { wishes.push(wish) }
     if wishes.size == max_wishes { break }
   }
 
   Double { id, wishes, paste_on_arrival: list.paste_on_arrival }
-}
-
-// The copy is a double that the list doesn't keep, and the list isn't resting.
-spec fn may_offer(state: State, collector: Str, list: WantList, id: CopyId, night: Date) -> Bool {
-  night <= list.last_night and not list.keep.has(id.sticker) and state.is_double(collector, id)
-}
-
-pub spec fn is_offered(state: State, id: CopyId, night: Date) -> Bool {
-  held = state.copies.row(id) else return false
-  state.wants.row(held.owner) is some(list) and may_offer(state, held.owner, list, id, night)
-}
-
-// The list lets a double of the sticker `given` go for the sticker `wanted`.
-pub spec fn allows(state: State, list: WantList, given: Str, wanted: Str) -> Bool {
-  list.stickers.any(wish => wish == wanted)
-    and (list.trade_down or is_as_rare(state, wanted, given))
-}
-
-spec fn is_as_rare(state: State, one: Str, other: Str) -> Bool {
-  state.rarity_in_set(one) is some(ones)
-    and state.rarity_in_set(other) is some(others)
-    and ones.weight <= others.weight
-}
-
-pub spec fn has_its_terms(state: State, double: Double) -> Bool {
-  held = state.copies.row(double.id) else return false
-  list = state.wants.row(held.owner) else return false
-  double.paste_on_arrival == list.paste_on_arrival
-    and every wish in double.wishes { allows(state, list, double.id.sticker, wish) }
 }

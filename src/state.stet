@@ -53,6 +53,12 @@ pub data SetIndexes { sticker: store.Index<Text> }
 
 pub SetIndexes is store.Indexes<Text, StickerSet> {
   fn add_keys(edit self, _id: Text, set: StickerSet) {
+    // This lets a proof tell that the set which is found for a sticker is the only one that has it.
+    claim every id: Text {
+      @sticker.has(id)
+        == ((old @sticker).has(id) or any sticker in set.stickers { sticker.id == id })
+    }
+
     for sticker in set.stickers { @sticker.add_unique(sticker.id) }
   }
 }
@@ -209,16 +215,19 @@ pub fn State.sticker(self, id: Str) -> (Text, Sticker) {
   (set_id, set.stickers.first_where(sticker => sticker.id == id) else panic("the index is right"))
 }
 
-pub fn State.rarity(self, sticker: Str) -> Rarity {
-  claim @rarity_in_set(sticker) == result
+// This is for the rules. The code that they check has its own lookup, in doubles.stet.
+fn State.rarity(self, sticker: Str) -> Rarity {
+  claim every rarity: Rarity { @has_rarity(sticker, rarity) == (rarity == result) }
 
   @sticker(sticker).1.rarity
 }
 
-// This is none unless the sticker is published.
-pub spec fn State.rarity_in_set(self, sticker: Str) -> Rarity? {
-  set = (try @sets.rows_with(it => it.sticker, sticker).entry_list().first()).value
-  set.stickers.first_where(each => each.id == sticker)?.rarity
+// A published set gives the sticker this rarity.
+pub spec fn State.has_rarity(self, sticker: Str, rarity: Rarity) -> Bool {
+  any set_id: Text {
+    @sets.row(set_id) is some(set)
+      and set.stickers.first_where(each => each.id == sticker)?.rarity == rarity
+  }
 }
 
 pub fn State.is_published(self, sticker: Str) -> Bool {
