@@ -96,8 +96,7 @@ fn paste_spare(caller: SignedIn<Text>, request: Request, sticker: Str, serial: I
 
     earlier = copy state
     state.copies.put(id, StickerCopy { ..held, place: :pasted })
-    night = days.date_after(tx.now, 1)
-    bonuses.award_if_finished(edit state, earlier, held.owner, sticker, night, days.start_of(night))
+    bonuses.award_after_paste(edit state, earlier, held.owner, sticker, days.next_midnight(tx.now))
 
     (set_id, set) = state.set_of(sticker)
     http.json_of(200, page_view(state, held.owner, set_id, set))

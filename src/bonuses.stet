@@ -1,11 +1,11 @@
 // The points for a finished page, which are paid at midnight, and the leaderboard.
 import error
 import json { Json }
-import time { Date }
 import server/http { Request, SignedIn }
 import server/jobs
 import server/saved_state { Tx }
 import server/verbs { Verbs }
+import ./days { Midnight }
 import ./paging { Paged, paged, Wanted }
 import ./state { Award, AwardId, database, State, StickerSet }
 
@@ -14,37 +14,29 @@ pub fn add_routes(edit router: http.Router<Text>) {
   router.background(() => jobs.when_due(database, s => s.awards.times(it => it.due), pay))
 }
 
-// Call this after a sticker is pasted. If that has finished its page, the bonus is paid at `due`,
-// the midnight that begins `night`.
+// Awards the page that a sticker was just pasted on, by hand or on arrival, if that finished it.
 //
 // `earlier` is the state as this change found it. That's searched first, since a table that has had
 // a whole night's edits takes ten times as long.
-pub fn award_if_finished(
+pub fn award_after_paste(
   edit state: State,
   earlier: State,
   collector: Str,
   sticker: Str,
-  night: Date,
-  due: Moment,
+  due: Midnight,
 ) {
   (set_id, set) = state.set_of(sticker)
-  award_page(edit state, earlier, collector, set_id, set, night, due)
+  award_one_page(edit state, earlier, collector, set_id, set, due)
 }
 
-// Call this after a set gains an extra, which finishes the pages that lacked only that sticker.
-pub fn award_all_finished(
-  edit state: State,
-  set_id: Str,
-  set: StickerSet,
-  night: Date,
-  due: Moment,
-) {
+// Awards every collector's page of a set that just gained an extra, if it lacked only that sticker.
+pub fn award_after_extra(edit state: State, set_id: Str, set: StickerSet, due: Midnight) {
   proved require identical(state.sets.row(set_id), some(set))
 
   earlier = copy state
   collectors = state.collectors.all().keys()
   for done, collector in collectors {
-    invariant only_awards_full_pages(earlier, earlier, state, night, due)
+    invariant only_awards_full_pages(earlier, earlier, state, due)
     invariant every id: AwardId {
       id.1 == set_id or identical(state.awards.row(id), earlier.awards.row(id))
     }
@@ -55,18 +47,18 @@ pub fn award_all_finished(
       }
     }
 
-    award_page(edit state, earlier, collector, set_id, set, night, due)
+    award_one_page(edit state, earlier, collector, set_id, set, due)
   }
 }
 
-fn award_page(
+// Both of those end here. It does nothing unless the page is finished and has no bonus yet.
+fn award_one_page(
   edit state: State,
   earlier: State,
   collector: Str,
   set_id: Str,
   set: StickerSet,
-  night: Date,
-  due: Moment,
+  due: Midnight,
 ) {
   if state.awards.has((collector, set_id)) { return }  // Two arrivals can finish one page.
 
@@ -78,7 +70,7 @@ fn award_page(
 
   if not is_finished { return }
 
-  award = Award { winner: collector, points: set.bonus, night, due }
+  award = Award { winner: collector, points: set.bonus, night: due.date, due: due.moment }
   state.awards.insert((collector, set_id), award)
 }
 
@@ -117,13 +109,12 @@ pub spec fn is_full(earlier: State, state: State, collector: Str, set: StickerSe
   }
 }
 
-// Each award that has changed is a new one for a full page, and is due on this night.
+// Each award that has changed is a new one for a full page, and is due at this midnight.
 pub spec fn only_awards_full_pages(
   earlier: State,
   before: State,
   after: State,
-  night: Date,
-  due: Moment,
+  due: Midnight,
 ) -> Bool {
   every id: AwardId {
     if not identical(after.awards.row(id), before.awards.row(id)) {
@@ -132,8 +123,8 @@ pub spec fn only_awards_full_pages(
         and after.sets.row(id.1) is some(set)
         and award.winner == id.0
         and award.points == set.bonus
-        and award.night == night
-        and award.due == due
+        and award.night == due.date
+        and award.due == due.moment
         and is_full(earlier, after, id.0, set)
     }
   }

@@ -1,3 +1,4 @@
+import time { Date }
 import server/scenarios { kill, move_clock, start, TestClient, wait }
 import ./scenes { deal, editor, pass_midnight, set_json, sign_up, three_in_a_circle, with_server }
 

@@ -103,8 +103,7 @@ fn make_extra(editor: Staff<Text>, request: Request, id: Str, sticker: Str) -> R
       }
 
       state.sets.put(id, set)
-      night = days.date_after(tx.now, 1)
-      bonuses.award_all_finished(edit state, id, set, night, days.start_of(night))
+      bonuses.award_after_extra(edit state, id, set, days.next_midnight(tx.now))
     }
 
     http.json_of(200, view(id, set))

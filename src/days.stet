@@ -13,3 +13,11 @@ pub fn date_after(moment: Moment, days: Int) -> Date {
 }
 
 pub fn start_of(date: Date) -> Moment { game_zone().start_of_day(date) }
+
+// The midnight that begins a date.
+pub data Midnight { date: Date, moment: Moment }
+
+fn midnight_of(date: Date) -> Midnight { Midnight { date, moment: start_of(date) } }
+
+pub fn last_midnight(now: Moment) -> Midnight { midnight_of(date_at(now)) }
+pub fn next_midnight(now: Moment) -> Midnight { midnight_of(date_after(now, 1)) }

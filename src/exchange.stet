@@ -7,7 +7,7 @@ import server/jobs
 import server/saved_state { Tx }
 import ./bonuses
 import ./circles { Bid }
-import ./days
+import ./days { Midnight }
 import ./doubles
 import ./offers { max_offers }
 import ./state { CopyId, database, Slug, State, StickerCopy, Swap, SwapId }
@@ -21,10 +21,10 @@ pub fn schedule(edit router: http.Router<Text>) {
 data Lot { id: CopyId, held: StickerCopy, wishes: List<Slug>, paste_on_arrival: Bool }
 
 pub fn hold(edit state: State, edit tx: Tx) {
-  (evening, night) = (copy state, days.date_at(tx.now))
-  lots = lots_for(evening, night)
-  settle_offers(edit state, edit tx, lots, night)
-  award_pages(edit state, evening, lots, night, days.start_of(night))
+  (evening, midnight) = (copy state, days.last_midnight(tx.now))
+  lots = lots_for(evening, midnight.date)
+  settle_offers(edit state, edit tx, lots, midnight.date)
+  award_after_swaps(edit state, evening, lots, midnight)
 }
 
 // Swaps around each circle, and lets the offers that have had their last night lapse.
@@ -182,13 +182,13 @@ fn lapse_offers(edit state: State, night: Date) {
 }
 
 // Awards the pages that were finished by pasting on arrival.
-fn award_pages(edit state: State, evening: State, lots: [Lot], night: Date, due: Moment) {
+fn award_after_swaps(edit state: State, evening: State, lots: [Lot], due: Midnight) {
   for done, lot in lots {
-    invariant bonuses.only_awards_full_pages(evening, old state, state, night, due)
+    invariant bonuses.only_awards_full_pages(evening, old state, state, due)
     invariant every at in 0..done { is_rewarded(evening, state, lots[at].id) }
 
     if state.copies.get(lot.id) is some(held) and held.place is :pasted {
-      bonuses.award_if_finished(edit state, evening, held.owner, lot.id.sticker, night, due)
+      bonuses.award_after_paste(edit state, evening, held.owner, lot.id.sticker, due)
     }
   }
 }
