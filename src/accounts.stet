@@ -4,7 +4,7 @@ import server/http { Anyone, NoLimit, Request, Response, SignedIn }
 import server/members
 import server/rules
 import ./draw { Seed }
-import ./state { Collector, database, editor_role, State }
+import ./state { Collector, collector_role, database, editor_role, State }
 import ./writes
 
 pub fn add_routes(edit router: http.Router<Text>) {
@@ -38,7 +38,7 @@ pub fn remove_editor() {
 
   database.change(rules.no_caller(), (_, tx) => {
     tx.allow_when_full()
-    members.set_role(edit tx, member.id, 0, members.allowed_by_app(), database)
+    members.set_role(edit tx, member.id, collector_role, members.allowed_by_app(), database)
     tx.log_after_commit("{name} is no longer an editor")
   })
 }

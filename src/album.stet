@@ -6,7 +6,7 @@ import server/verbs { Verbs }
 import ./access
 import ./bonuses
 import ./days
-import ./paging { Paged, paged, Wanted }
+import ./paging { Paged, paged, PageQuery }
 import ./state { CopyId, database, Rarity, Slug, State, StickerCopy, StickerSet }
 import ./views { Card, OfferView }
 import ./writes
@@ -56,11 +56,11 @@ fn page_view(state: State, collector: Str, set_id: Str, set: StickerSet) -> Page
   }
 }
 
-fn list_pages(caller: SignedIn<Text>, request: Request, wanted: Wanted) -> Paged<PageView> {
+fn list_pages(caller: SignedIn<Text>, request: Request, query: PageQuery) -> Paged<PageView> {
   database.read(request, state => {
     paged(
       state.sets.all()
-        .page(wanted.from, wanted.limit, (id, set) => page_view(state, caller.id, id, set))
+        .page(query.from, query.limit, (id, set) => page_view(state, caller.id, id, set))
     )
   })
 }
@@ -74,10 +74,10 @@ fn show_page(caller: SignedIn<Text>, request: Request, set: Str) -> PageView {
 
 data SpareView is Json { card: Card, fills_a_gap: Bool, offer: OfferView? }
 
-fn list_spares(caller: SignedIn<Text>, request: Request, wanted: Wanted) -> Paged<SpareView> {
+fn list_spares(caller: SignedIn<Text>, request: Request, query: PageQuery) -> Paged<SpareView> {
   database.read(request, state => {
     spares = state.copies.all_with_key(it => it.spare_of, caller.id)
-    paged(spares.page(wanted.from, wanted.limit, (id, held) => SpareView {
+    paged(spares.page(query.from, query.limit, (id, held) => SpareView {
       card: views.card(state, id),
       fills_a_gap: state.pasted_copy(caller.id, id.sticker) is none,
       offer: views.offer(held),

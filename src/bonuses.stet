@@ -6,7 +6,7 @@ import server/jobs
 import server/saved_state { Tx }
 import server/verbs { Verbs }
 import ./days { Midnight }
-import ./paging { Paged, paged, Wanted }
+import ./paging { Paged, paged, PageQuery }
 import ./state { Award, AwardId, database, State, StickerSet }
 
 pub fn add_routes(edit router: http.Router<Text>) {
@@ -90,10 +90,10 @@ fn pay(edit state: State, edit tx: Tx, id: AwardId) {
 data Leader is Json { rank: Int, name: Text, points: Int }
 
 // Collectors with the same points share a rank.
-fn list_leaders(_: SignedIn<Text>, request: Request, wanted: Wanted) -> Paged<Leader> {
+fn list_leaders(_: SignedIn<Text>, request: Request, query: PageQuery) -> Paged<Leader> {
   database.read(request, state => {
     leaders = state.collectors.all_by(it => it.standing)
-    paged(leaders.page(wanted.from, wanted.limit, (_, collector) => Leader {
+    paged(leaders.page(query.from, query.limit, (_, collector) => Leader {
       rank: state.collectors.all_by(it => it.standing).before(-collector.points).count() + 1,
       name: collector.name,
       points: collector.points,

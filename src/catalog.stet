@@ -5,7 +5,7 @@ import server/http { Created, Reply, Request, Response, SignedIn, Staff }
 import server/verbs { Verbs }
 import ./bonuses
 import ./days
-import ./paging { Paged, paged, Wanted }
+import ./paging { Paged, paged, PageQuery }
 import ./state { Bonus, database, Slug, Sticker, StickerSet, Stickers, Title }
 import ./writes
 
@@ -18,8 +18,8 @@ pub fn add_routes(edit router: http.Router<Text>) {
   writes.add(edit router, "POST /sets", publish)
   writes.add(edit router, "PATCH /sets/:id", set_in_print)
 
-  // This looks at every collector's page in one change, so it gets as long as the exchange does.
-  // Awarding 400,000 of them takes more than a request's usual 256 MB.
+  // This looks at every collector's page in one change, so it gets the most CPU time that a request
+  // can have. Awarding 400,000 of them also takes more than a request's usual 256 MB.
   limits = http.Options { cpu: 60s, memory: 512 << 20 }
   writes.add(edit router, "PUT /sets/:id/extras/:sticker", make_extra, limits)
 }
@@ -46,9 +46,9 @@ fn view(id: Str, set: StickerSet) -> SetView {
   }
 }
 
-fn list(_: SignedIn<Text>, request: Request, wanted: Wanted) -> Paged<SetView> {
+fn list(_: SignedIn<Text>, request: Request, query: PageQuery) -> Paged<SetView> {
   database.read(request, state => {
-    paged(state.sets.all().page(wanted.from, wanted.limit, (id, set) => view(id, set)))
+    paged(state.sets.all().page(query.from, query.limit, (id, set) => view(id, set)))
   })
 }
 

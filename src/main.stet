@@ -60,7 +60,8 @@ fn main() {
     max_body: 65_536,
     staff_role: editor_role,
 
-    // A full exchange takes many seconds. If it were stopped for that, it would never be held.
+    // This limits how long a job may keep its core while callers there wait, and a full exchange
+    // takes many seconds. It isn't a deadline for the night: writes.stet says what does stop one.
     max_background_slice: 60s,
     max_long_running: writes.max_at_once,
   }

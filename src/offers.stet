@@ -1,11 +1,12 @@
 // Offers of spares, which wait in the open for the exchange at midnight.
 import error
+import format
 import json { Json }
 import server/http { Request, Response, SignedIn }
 import server/verbs { Verbs }
 import ./access
 import ./days
-import ./paging { Paged, paged, PageSize }
+import ./paging { Paged, paged, PageQuery }
 import ./state { CopyId, database, Offer, State, StickerCopy, Wishes }
 import ./views { Card, OfferView }
 import ./writes
@@ -35,14 +36,15 @@ fn listing(state: State, id: CopyId, held: StickerCopy) -> Listing {
   }
 }
 
-data Search is http.Query { sticker: Text? = none, from: Text = "", limit: PageSize = 50 }
+data Search is http.Query { sticker: Text? = none, page: format.Flat<PageQuery> }
 
 // Lists each sticker's offers in the order that the exchange takes them.
 fn list(_: SignedIn<Text>, request: Request, search: Search) -> Paged<Listing> {
   database.read(request, state => {
     all = state.copies.all_by(it => it.market)
     found = if search.sticker is some(sticker) { all.under(sticker) } else { all }
-    paged(found.page(search.from, search.limit, (id, held) => listing(state, id, held)))
+    query = search.page.value
+    paged(found.page(query.from, query.limit, (id, held) => listing(state, id, held)))
   })
 }
 

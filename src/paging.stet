@@ -3,10 +3,10 @@ import json { Json }
 import server/http
 import server/store
 
-pub type PageSize = Int where 1 <= it <= 200
+type PageSize = Int where 1 <= it <= 200
 
-// `from` is the `next` of the page before.
-pub data Wanted is http.Query { from: Text = "", limit: PageSize = 50 }
+// Which page of a list to send. `from` is the `next` of the page before.
+pub data PageQuery is http.Query { from: Text = "", limit: PageSize = 50 }
 
 pub data Paged<T> { items: List<T>, next: Text? }
 pub Paged<T: Json> is Json { writes_null = true }

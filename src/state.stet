@@ -8,7 +8,8 @@ import server/store
 import ./days
 import ./draw { Seed }
 
-// The lowest role that may define sets.
+// A member's role. An editor may also define sets.
+pub const collector_role = 0
 pub const editor_role = 1
 
 // ## Sets

@@ -85,7 +85,7 @@ fn broken_rule(user_id: Str, make_edit: fn(edit State)) -> Text {
 }
 
 fn broken_rule_in(before: State, user_id: Str, make_edit: fn(edit State)) -> Text {
-  role = if user_id == "edna" { editor_role } else { 0 }
+  role = if user_id == "edna" { editor_role } else { collector_role }
   var after = copy before, tx = saved_state.fake_tx(user_id, midnight(), role)
   make_edit(edit after)
   saved_state.run_rules(before, after, edit tx)

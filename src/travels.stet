@@ -4,7 +4,7 @@ import json { Json }
 import time { Date }
 import server/http { Request, SignedIn }
 import server/verbs { Verbs }
-import ./paging { Paged, paged, Wanted }
+import ./paging { Paged, paged, PageQuery }
 import ./state { CopyId, database }
 import ./views { Card, OfferView, SwapView }
 
@@ -28,7 +28,7 @@ fn show_copy(
   request: Request,
   sticker: Str,
   serial: Int,
-  wanted: Wanted,
+  query: PageQuery,
 ) -> CopyView {
   database.read(request, state => {
     id = CopyId { sticker, serial }
@@ -36,7 +36,7 @@ fn show_copy(
     travels = state.swaps
       .all_by(it => it.travels)
       .under(id)
-      .page(wanted.from, wanted.limit, (_, swap) => views.swap(state, id, swap))
+      .page(query.from, query.limit, (_, swap) => views.swap(state, id, swap))
     CopyView {
       card: views.card(state, id),
       owner: state.collector(held.owner).name,
@@ -50,12 +50,10 @@ fn show_copy(
 }
 
 // Lists the swaps in order around the circle.
-fn show_circle(_: SignedIn<Text>, request: Request, id: Str, wanted: Wanted) -> Paged<SwapView> {
+fn show_circle(_: SignedIn<Text>, request: Request, id: Str, query: PageQuery) -> Paged<SwapView> {
   database.read(request, state => {
     if state.swaps.count_by(it => it.circle, (id, 0)) == 0 { fail error.not_found() }
     swaps = state.swaps.all_by(it => it.circle).under(id)
-    paged(
-      swaps.page(wanted.from, wanted.limit, ((moved, _), swap) => views.swap(state, moved, swap))
-    )
+    paged(swaps.page(query.from, query.limit, ((moved, _), swap) => views.swap(state, moved, swap)))
   })
 }

@@ -3,6 +3,10 @@
 // The store makes one change at a time. Once a writer that has a time limit has waited 10 seconds,
 // it goes first, and the change that it waited for is thrown away. A shorter limit doesn't help,
 // since the next writer carries the wait on. Writers that have none give a change two minutes.
+//
+// Those timings were found by experiment, and the library doesn't promise them.
+// test/busy_night.stet holds it to what we rely on, by keeping writes waiting through a night of
+// over 30 seconds. No test waits out the two minutes.
 import error
 import io
 import json
