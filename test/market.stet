@@ -14,14 +14,22 @@ pub fn traded_copy() -> CopyId { CopyId { sticker: sticker_id(5), serial: 1 } }
 
 pub fn fill_the_exchange() {
   var game = Game(collectors)
-  game.play_a_day(0, is_proved: true, (state, tx, turn) => {
+  game.play_a_proved_day(0, (state, tx, turn) => {
     // The last ring is shorter.
     (lap, at) = (turn.number / ring, turn.number % ring)
     next = (at + 1) % min(ring, collectors - lap * ring)
-    turn.open_packet(edit state, List.filled_by(5, i => Found {
-      id: CopyId { sticker: sticker_id(at * 5 + i), serial: lap + 1 },
-      place: turn.offer(edit tx, unoffered(19) + [sticker_id(next * 5 + i)]),
-    }))
+
+    // A proof can tell from this loop that no copy is pasted, as it couldn't from `List.filled_by`.
+    var packet = List<Found>()
+    for i in 0..5 {
+      id = CopyId { sticker: sticker_id(at * 5 + i), serial: lap + 1 }
+      packet.push(Found {
+        id,
+        place: turn.offer(edit tx, unoffered(19) + [sticker_id(next * 5 + i)]),
+      })
+    }
+
+    turn.open_packet(edit state, packet)
   })
 
   game.close()

@@ -61,21 +61,24 @@ pub fn Game.new(collectors: Int) -> Game {
   Game { store, operator, collectors }
 }
 
-// Gives each collector a turn on that day, as a change of their own. The rules always check it as
-// it's made. With `is_proved`, it also has to be proved to keep them.
-pub inline fn Game.play_a_day(
-  edit self,
-  days_ago: Int,
-  is_proved: Bool = false,
-  play: pure fn(edit State, edit Tx, Turn) allowing marks.InTx,
-) {
+pub type Play = pure fn(edit State, edit Tx, Turn) allowing marks.InTx
+
+// Gives each collector a turn on that day, as a change of their own. It needn't be proved to keep
+// the rules, which still check it as it's made.
+pub inline fn Game.play_a_day(edit self, days_ago: Int, play: Play) {
+  @play_a_proved_day(days_ago, (state, tx, turn) => {
+    tx.skip_proof()
+    play(edit state, edit tx, turn)
+  })
+}
+
+pub inline fn Game.play_a_proved_day(edit self, days_ago: Int, play: Play) {
   (collectors, operator) = (@collectors, @operator)
   with Clock = SlowClock { behind: 24h * days_ago },
       saved_state.Store = edit @store,
       settings.Given = settings.give(Zone.new_utc()) {
     _ = tasks.map_index(collectors, 200, number => {
       database.change(rules.no_caller(), (state, tx) => {
-        if not is_proved { tx.skip_proof() }
         turn = Turn { number, collector: collector_id(number), today: days.date_at(tx.now) }
         tx.act_for(operator, turn.collector)
         if not state.collectors.has(turn.collector) {
