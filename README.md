@@ -156,7 +156,7 @@ doesn't count if its collector won that sticker with another offer.
 - Dates and midnights are by the server's clock and zone. NOTES.md says what happens if those change.
 - The rules and the code share src/days.stet, the lookup of a sticker's set, and the weights that put
   rarities in order. Those are only tested.
-- test/sample.stet and src/birds.tests load sample data by `skip_proof`, which the server may not use.
+- test/sample.stet and src/exact_copies.tests load sample data by `skip_proof`, which the server may not use.
 
 **Only checked at run time,** by a unique index: an album has at most one copy of each sticker, and a
 sticker is in only one set.

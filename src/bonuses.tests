@@ -1,14 +1,13 @@
-import time { Date }
 import server/scenarios { kill, move_clock, start, TestClient, wait }
-import ./scenes { deal, editor, pass_midnight, set_json, sign_up, three_in_a_circle, with_server }
+import ./calendar { march }
+import ./scenes {
+  deal, editor, leaderboard, pass_midnight, set_json, sign_up, three_in_a_circle, with_server,
+}
 
 with scenarios
 
 fn leaders(client: TestClient) -> List<Text> {
-  reply = client.get("/leaderboard")
-  List.filled_by(reply.int_at("items.size"), i => {
-    "{reply.int_at("items.{i}.rank")} {reply.text_at("items.{i}.name")} {reply.int_at("items.{i}.points")}"
-  })
+  leaderboard(client).map(it => "{it.rank} {it.name} {it.points}")
 }
 
 test "whatever fails, a finished page's bonus is paid once, at midnight" {
@@ -57,7 +56,7 @@ test "swaps and bonuses come at midnight in the server's zone" {
 }
 
 test "a payment that starts too soon is put off" {
-  night = Date.of(2027, 3, 2) else panic("it's a date")
+  night = march(2)
   var state = State {}, tx = saved_state.fake_tx("", night.start_of_day() - 1ms)
   award = Award { winner: "ann", points: 100, night, due: night.start_of_day() }
   state.awards.insert(("ann", "birds"), award)

@@ -1,9 +1,9 @@
 // The machine's clock can be wrong, and later be put right. Dates then go backwards, but whatever
 // is shown oldest first has to stay in the order that it really happened.
 import server/scenarios { day, kill, move_clock, start, TestClient, wait }
-import ./birds { holding, with_birds }
+import ./exact_copies { holding, with_birds }
 import ./scenes {
-  deal, log_in, offer, pass_midnight, sign_up, spares, three_in_a_circle, with_server,
+  deal, items_of, log_in, offer, pass_midnight, sign_up, spares, three_in_a_circle, with_server,
 }
 
 with scenarios
@@ -28,10 +28,7 @@ fn fields(client: TestClient, path: Str, list: Str, field: Str) -> List<Text> {
   var found = List<Text>(), from = ""
   loop {
     reply = client.get("{path}limit=2&from={from}")
-    for i in 0..reply.int_at("{list}items.size") {
-      found.push(reply.text_at("{list}items.{i}.{field}"))
-    }
-
+    found.append(items_of(reply, "{list}items").map(item => item.text_at(field)))
     if reply.json_at("{list}next") == "null" { return found }
     from = reply.text_at("{list}next")
   }

@@ -1,6 +1,7 @@
 import server/scenarios { checkpoint, day, move_clock, stored_rows, wait }
-import ./birds { doubles_of, holding, publish, want, with_birds }
-import ./scenes { editor, log_in, offer, pass_midnight, spares }
+import ./calendar { march }
+import ./exact_copies { holding, with_birds }
+import ./scenes { doubles_of, editor, log_in, offer, pass_midnight, publish, spares, want }
 import ./state { Sticker, StickerCopy, StickerSet }
 
 with scenarios
@@ -9,7 +10,7 @@ test "a double is the highest-numbered unpasted copy, unless its sticker is kept
   with_birds(() => {
     ann = holding("ann", "owl/1/pasted owl/2 owl/3")
     expect want(ann, ["rook", "set:birds"]).json_at("doubles")
-      == `[{"sticker":"owl","serial":3,"name":"Owl","rarity":"common","set":"birds"}]`
+      == `[{"sticker":"owl","serial":3,"name":"A owl","rarity":"common","set":"birds"}]`
     _ = ann.put("/wants", `{"wishes":["rook","set:birds"],"keep":["owl"]}`)
     expect doubles_of(ann) == ""
 
@@ -242,7 +243,7 @@ fn two_lists(night: Date) -> State {
 }
 
 test "when the exchange is full, lists take turns, and a double that waits isn't wished for" {
-  night = Date.of(2027, 3, 2) else panic("it's a date")
+  night = march(2)
   expected = [
     "",
     "bat/2:ant",

@@ -1,10 +1,9 @@
+import ./calendar { march }
 import ./state { Rarity }
 
 fn one_of_each() -> List<Sticker> {
   Rarity.all.map(rarity => Sticker { id: rarity.name, name: rarity.name, rarity })
 }
-
-fn march(day: Int) -> Date { Date.of(2027, 3, day) else panic("March has that day") }
 
 test "each rarity holds its share of the tickets" {
   holders = List.filled_by(32, ticket => holder_of(ticket, one_of_each()))

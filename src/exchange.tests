@@ -1,6 +1,6 @@
 import tasks
 import server/scenarios { checkpoint, day, kill, move_clock, start, stored_rows, wait }
-import ./birds { holding, with_birds }
+import ./exact_copies { holding, with_birds }
 import ./scenes {
   deal, editor, log_in, offer, pass_midnight, set_json, sign_up, spares, three_in_a_circle,
   with_server,

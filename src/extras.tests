@@ -1,25 +1,23 @@
 // Scenes of extras, which are made in catalog.stet and matter to albums and bonuses.
 import tasks
 import server/scenarios { anonymous, kill, move_clock, Reply, start, stored_rows, TestClient, wait }
-import ./birds { holding, publish, with_birds, with_set }
-import ./scenes { editor, offer, pass_midnight, refusal, set_json, sign_up, spares }
+import ./exact_copies { holding, with_birds, with_set }
+import ./scenes {
+  editor, leaderboard, offer, pass_midnight, publish, refusal, set_json, sign_up, spares,
+}
 
 with scenarios
 
-const four_birds = """
-  \{"id": "birds", "title": "Birds", "bonus": 100, "stickers": [
-    \{"id": "owl", "name": "Owl", "rarity": "common"},
-    \{"id": "wren", "name": "Wren", "rarity": "common"},
-    \{"id": "nightjar", "name": "Nightjar", "rarity": "rare"},
-    \{"id": "kakapo", "name": "Kakapo", "rarity": "legendary"}]}
-  """
+fn four_birds() -> Text {
+  set_json("birds", ["owl", "wren", "nightjar:rare", "kakapo:legendary"])
+}
 
 fn make_extra(sticker: Str) -> Reply { editor().put("/sets/birds/extras/{sticker}", "") }
 
 test "extras are shown in the set's order, and stay for good" {
   with_set(set_json("fish", ["cod"]), () => {
     (edna, extras) = (editor(), `["nightjar","kakapo"]`)
-    expect edna.post("/sets", four_birds).json_at("extras") == "[]"
+    expect edna.post("/sets", four_birds()).json_at("extras") == "[]"
     expect make_extra("kakapo").status() == 200
     set = make_extra("nightjar")
     expect set.status() == 200 and set.json_at("extras") == extras
@@ -40,7 +38,7 @@ test "extras are shown in the set's order, and stay for good" {
 }
 
 test "only an editor makes an extra, and only of a sticker in that set" {
-  with_set(four_birds, () => {
+  with_set(four_birds(), () => {
     (edna, ann, long) = (editor(), sign_up("ann"), "x".repeat(4_000))
     _ = publish("moth", 2)
     expect anonymous().put("/sets/birds/extras/kakapo", "").status() == 401
@@ -55,7 +53,7 @@ test "only an editor makes an extra, and only of a sticker in that set" {
 }
 
 test "a page's last needed sticker can't be made an extra" {
-  with_set(four_birds, () => {
+  with_set(four_birds(), () => {
     for sticker in ["wren", "nightjar", "kakapo"] { expect make_extra(sticker).status() == 200 }
     expect refusal(make_extra("owl")) == "409 last_needed"
     again = make_extra("wren")
@@ -67,7 +65,7 @@ test "a page's last needed sticker can't be made an extra" {
 }
 
 test "when every sticker is made an extra at once, one is refused" {
-  with_set(four_birds, () => {
+  with_set(four_birds(), () => {
     (edna, stickers) = (editor(), ["owl", "wren", "nightjar", "kakapo"])
     statuses = simulate(
       only: [],
@@ -85,17 +83,15 @@ fn progress(page: Reply) -> Text { "{page.int_at("missing")} {page.text_at("bonu
 
 // Lists those who have points, as in "ann 100, bob 100".
 fn scores() -> Text {
-  reply = editor().get("/leaderboard")
-  List
-    .filled_by(reply.int_at("items.size"), i => i)
-    .filter(i => reply.int_at("items.{i}.points") > 0)
-    .map(i => "{reply.text_at("items.{i}.name")} {reply.int_at("items.{i}.points")}")
+  leaderboard(editor())
+    .filter(it => it.points > 0)
+    .map(it => "{it.name} {it.points}")
     .sorted()
     .join(", ")
 }
 
 test "a page is finished without its extra, which keeps its slot and earns nothing more" {
-  with_set(four_birds, () => {
+  with_set(four_birds(), () => {
     ann = holding("ann", "owl/1/pasted wren/1 nightjar/1 kakapo/1")
     expect ann.get("/album/birds").int_at("missing") == 3
     expect ann.get("/album/birds").json_at("extras") == "[]"
@@ -108,7 +104,7 @@ test "a page is finished without its extra, which keeps its slot and earns nothi
     finished = paste(ann, "nightjar/1")
     expect progress(finished) == "0 due" and finished.json_at("extras") == `["kakapo"]`
     expect finished.json_at("slots.3")
-      == `{"sticker":"kakapo","name":"Kakapo","rarity":"legendary","serial":null}`
+      == `{"sticker":"kakapo","name":"A kakapo","rarity":"legendary","serial":null}`
     pass_midnight()
     expect scores() == "ann 100"
 
@@ -121,7 +117,7 @@ test "a page is finished without its extra, which keeps its slot and earns nothi
 }
 
 test "a pasted extra doesn't stand in for a sticker that's needed" {
-  with_set(four_birds, () => {
+  with_set(four_birds(), () => {
     _ = make_extra("kakapo")
     ann = holding("ann", "owl/1 wren/1 kakapo/1")
     for spare in ["owl/1", "wren/1", "kakapo/1"] { expect paste(ann, spare).status() == 200 }
@@ -132,7 +128,7 @@ test "a pasted extra doesn't stand in for a sticker that's needed" {
 }
 
 test "a list still wants a set's extra, and the exchange finishes the page without it" {
-  with_set(four_birds, () => {
+  with_set(four_birds(), () => {
     _ = make_extra("kakapo")
     (ann, bob) = (holding("ann", "owl/1/pasted wren/1/pasted owl/2"), holding("bob", "nightjar/1"))
     list = ann.put("/wants", `{"wishes":["set:birds"],"paste_on_arrival":true}`)
@@ -148,7 +144,7 @@ test "a list still wants a set's extra, and the exchange finishes the page witho
 }
 
 test "making an extra finishes the pages that lacked only it, which are paid once, at midnight" {
-  with_set(four_birds, () => {
+  with_set(four_birds(), () => {
     ann = holding("ann", "owl/1/pasted wren/1/pasted nightjar/1/pasted")
     bob = holding("bob", "owl/2/pasted wren/2/pasted nightjar/2 kakapo/1/pasted")
     cy = holding("cy", "owl/3/pasted wren/3/pasted nightjar/3/pasted kakapo/2")
@@ -178,7 +174,7 @@ test "making an extra finishes the pages that lacked only it, which are paid onc
 }
 
 test "whatever fails, a paste that races with a new extra earns one bonus" {
-  with_set(four_birds, () => {
+  with_set(four_birds(), () => {
     ann = holding("ann", "owl/1/pasted wren/1/pasted nightjar/1")
     bob = holding("bob", "owl/2/pasted wren/2/pasted nightjar/2/pasted kakapo/1")
     edna = editor()
@@ -201,7 +197,7 @@ test "whatever fails, a paste that races with a new extra earns one bonus" {
 }
 
 test "making an extra changes no copy, offer or list, and it's traded like any other sticker" {
-  with_set(four_birds, () => {
+  with_set(four_birds(), () => {
     (ann, bob) = (holding("ann", "owl/1"), holding("bob", "kakapo/1 kakapo/2 kakapo/3"))
     expect offer(bob, "kakapo/1", ["owl"]).status() == 200
     expect offer(ann, "owl/1", ["kakapo"]).status() == 200

@@ -1,6 +1,6 @@
 import server/scenarios { day, kill, move_clock, start, wait }
-import ./birds { holding, publish, with_birds }
-import ./scenes { deal, offer, pass_midnight, sign_up, three_in_a_circle, with_server }
+import ./exact_copies { holding, with_birds }
+import ./scenes { deal, offer, pass_midnight, publish, sign_up, three_in_a_circle, with_server }
 
 with scenarios
 

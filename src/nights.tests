@@ -5,15 +5,14 @@ import settings
 import time { Date }
 import zone { Zone }
 import server/saved_state
+import ./calendar { march }
 import ./circles { Bid }
 import ./doubles
 import ./exchange
-import ./state { CopyId, Offer, Rarity, Slug, State, Sticker, StickerCopy, StickerSet, WantList }
+import ./state { CopyId, Offer, Rarity, State, Sticker, StickerCopy, StickerSet, WantList }
 import ./textbook { sources_by_rounds }
 
 with settings.Given = settings.give(Zone.new_utc())
-
-fn march(day: Int) -> Date { Date.of(2027, 3, day) else panic("March has that day") }
 
 data Held { id: CopyId, row: StickerCopy }
 

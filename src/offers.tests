@@ -1,5 +1,5 @@
 import server/scenarios { day, move_clock, TestClient }
-import ./birds { holding, with_birds }
+import ./exact_copies { holding, with_birds }
 import ./scenes { deal, log_in, offer, pass_midnight, refusal, sign_up, with_server }
 
 with scenarios

@@ -1,5 +1,6 @@
 import tasks
 import server/scenarios { anonymous, kill, move_clock, start, stored_rows }
+import ./calendar { march }
 import ./draw { Seed }
 import ./scenes { editor, refusal, set_json, sign_up, with_server }
 import ./state { Collector, Rarity, Slug, Sticker, StickerSet }
@@ -87,7 +88,7 @@ test "whatever fails, requests at the same time open one packet between them" {
 // Opens a first packet from a set that has a sticker of each rarity, which is also its id.
 fn first_packet(seed: u64, extras: List<Slug>) -> List<CopyId> {
   stickers = Rarity.all.map(rarity => Sticker { id: rarity.name, name: "S", rarity })
-  date = Date.of(2027, 3, 1) else panic("it's a date")
+  date = march(1)
   var state = State {}
   state.sets.insert("all", StickerSet { title: "All", bonus: 1, stickers, extras })
   state.collectors.insert("ann", Collector { name: "Ann", seed: Seed(seed) })

@@ -4,7 +4,7 @@ import json { Json }
 import random
 import server/scenarios { TestClient }
 import ./circles { Bid }
-import ./scenes { editor, pass_midnight, set_json, sign_up, with_server }
+import ./scenes { editor, leaderboard, pass_midnight, set_json, sign_up, with_server }
 import ./textbook { sources_by_rounds }
 
 with scenarios
@@ -153,13 +153,10 @@ fn check_trades(collector: TestClient, trades: [Trade], evening: Collection, mor
   expect Set.of(morning.pasted()) == Set.of(evening.pasted() + arrivals)
 }
 
-data Leader is Json { name: Text, points: Int }
-data Leaders is Json { items: List<Leader> }
-
 // Checks that a collector has been paid for just these pages, and that any other full one is due.
 fn check_points(collector: TestClient, player: Int, now: Collection, paid: [Text], extras: [Text]) {
-  leaders = json.decode<Leaders>(collector.get("/leaderboard").body).items
-  expect leaders.has(Leader { name: "player{player}", points: 100 * paid.size })
+  expect leaderboard(collector)
+    .any(it => it.name == "player{player}" and it.points == 100 * paid.size)
 
   full = now.full_pages(extras)
   for page in now.pages {

@@ -2,6 +2,7 @@
 // notice if a rule were weakened or removed.
 import settings
 import zone { Zone }
+import ./calendar { march }
 
 with settings.Given = settings.give(Zone.new_utc())
 
@@ -9,8 +10,6 @@ fn birds() -> StickerSet {
   stickers = ["owl", "wren"].map(id => Sticker { id, name: id, rarity: :common })
   StickerSet { title: "Birds", bonus: 100, stickers }
 }
-
-fn march(day: Int) -> Date { Date.of(2027, 3, day) else panic("March has that day") }
 
 // When each of these changes is made.
 fn midnight() -> Moment { march(2).start_of_day() }

@@ -1,14 +1,11 @@
 import server/scenarios { day, move_clock, Reply, wait }
-import ./scenes { offer, pass_midnight, three_in_a_circle, with_server }
+import ./scenes { items_of, offer, pass_midnight, three_in_a_circle, with_server }
 
 with scenarios
 
 fn describe(reply: Reply, list: Str) -> List<Text> {
-  List.filled_by(reply.int_at("{list}.size"), i => {
-    ["night", "from", "gave.sticker", "to", "got.sticker"]
-      .map(field => reply.text_at("{list}.{i}.{field}"))
-      .join(" ")
-  })
+  fields = ["night", "from", "gave.sticker", "to", "got.sticker"]
+  items_of(reply, list).map(swap => fields.map(field => swap.text_at(field)).join(" "))
 }
 
 test "a copy's page tells who found it, and each hand that it has passed through" {

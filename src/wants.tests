@@ -1,6 +1,6 @@
 import server/scenarios { anonymous, day, kill, move_clock, start }
-import ./birds { holding, publish, want, with_birds }
-import ./scenes { editor, log_in, refusal, sign_up }
+import ./exact_copies { holding, with_birds }
+import ./scenes { editor, log_in, publish, refusal, sign_up, want }
 
 with scenarios
 

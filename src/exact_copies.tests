@@ -1,42 +1,26 @@
 // Helpers for scenes that begin with exact copies in each collector's hands, which packets can't be
 // made to deal.
-import json
 import settings
 import zone { Zone }
 import server/rules
 import server/saved_state
-import server/scenarios { Reply, start, TestClient }
+import server/scenarios { start, TestClient }
 import ./days
 import ./main as server
-import ./scenes { editor, set_json, sign_up }
+import ./scenes { editor, editor_settings, set_json, sign_up }
 import ./state { CopyId, database, StickerCopy }
 
-const birds = """
-  \{"id": "birds", "title": "Birds", "bonus": 100, "stickers": [
-    \{"id": "owl", "name": "Owl", "rarity": "common"},
-    \{"id": "wren", "name": "Wren", "rarity": "common"},
-    \{"id": "rook", "name": "Rook", "rarity": "common"},
-    \{"id": "heron", "name": "Heron", "rarity": "uncommon"},
-    \{"id": "nightjar", "name": "Nightjar", "rarity": "rare"},
-    \{"id": "kakapo", "name": "Kakapo", "rarity": "legendary"}]}
-  """
+pub fn with_birds(scene: fn()) {
+  stickers = ["owl", "wren", "rook", "heron:uncommon", "nightjar:rare", "kakapo:legendary"]
+  with_set(set_json("birds", stickers), scene)
+}
 
-pub fn with_birds(scene: fn()) { with_set(birds, scene) }
-
-// Runs a scene in which this set has been published.
+// Runs a scene in which this set has been published, and `holding` can be used.
 pub fn with_set(set: Str, scene: fn()) {
-  editor_settings = ["EDITOR_NAME=edna", "EDITOR_PASSWORD=edna password"]
   scenarios.run(main, settings: editor_settings, () => {
     expect editor().post("/sets", set).status() == 201
     scene()
   })
-}
-
-// Publishes a set of common stickers, such as moth-0 and moth-1, and returns their ids.
-pub fn publish(id: Str, size: Int) -> List<Text> {
-  stickers = List.filled_by(size, i => "{id}-{i}")
-  expect editor().post("/sets", set_json(id, stickers.map(each => each[..]))).status() == 201
-  stickers
 }
 
 // Signs up a collector who has these copies, as in "owl/1/pasted owl/2".
@@ -86,18 +70,4 @@ fn find(name: Str, word: Str) {
 
     database.close()
   }
-}
-
-pub fn want(collector: TestClient, wishes: List<Text>) -> Reply {
-  collector.put("/wants", json.object().put("wishes", wishes).finish())
-}
-
-// Lists the copies that the collector's want list would offer, as in "heron/2 owl/3".
-pub fn doubles_of(collector: TestClient) -> Text {
-  reply = collector.get("/wants")
-  List
-    .filled_by(reply.int_at("doubles.size"), i => {
-      "{reply.text_at("doubles.{i}.sticker")}/{reply.int_at("doubles.{i}.serial")}"
-    })
-    .join(" ")
 }
