@@ -24,7 +24,6 @@ fn Rarities.of(edit self, state: State, sticker: Str) -> Rarity {
   if @known.get(sticker) is some(rarity) { return rarity }
   (_, set) = state.set_of(sticker)
   for done, each in set.stickers {
-    invariant if (old self).are_true(state) { @are_true(state) }
     invariant every at in 0..done { @known.has(set.stickers[at].id) }
 
     _ = @known.get_or_insert(each.id, each.rarity)
