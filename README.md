@@ -278,13 +278,13 @@ These run the built server through a night of 50,000 offers. They were measured 
 | Script | The night | The exchange took |
 |-|-|-|
 | test/largest.stet | Each offer has 20 wishes | 6 to 9 seconds and 400 MB |
-| slow/full_pages.sh | Each swap finishes a page of 50 stickers | 11 to 16 seconds and 810 MB, with 2.5 million copies stored |
-| test/full_lists.stet | 1,700 lists of 200 wishes each have 30 doubles | About 17 seconds and 400 MB |
-| slow/full_lists.sh | The same, but each collector has 170 of their wishes | About 21 seconds and 460 MB |
-| slow/veterans.sh | 12,000 lists of ten sets, whose collectors each have a year of packets | About 13 seconds and 5.5 GB, with 22 million copies stored |
+| slow/full_pages.sh | Each swap finishes a page of 50 stickers | 10 to 16 seconds and about 810 MB, with 2.5 million copies stored |
+| test/full_lists.stet | 1,700 lists of 200 wishes each have 30 doubles | 10 to 17 seconds and 410 MB |
+| slow/full_lists.sh | The same, but each collector has 170 of their wishes | 18 to 21 seconds and about 460 MB |
+| slow/veterans.sh | 12,000 lists of ten sets, whose collectors each have a year of packets | 13 to 20 seconds and 5.5 GB, with 22 million copies stored |
 
-The second also kills the server as soon as the exchange is over. All 50,000 bonuses were paid about
-5 seconds after the restart. It takes eight minutes, so the gate runs the same night with pages of
+The second also kills the server as soon as the exchange is over. All 50,000 bonuses were paid within about
+10 seconds of the restart. It takes over two minutes, so the gate runs the same night with pages of
 two, as test/finished_pages.stet.
 
 The slowest night that's been tried took 30 to 37 seconds. Each collector's hand offers won 30
@@ -301,5 +301,5 @@ of six stickers in about 2 seconds. In slow/new_extra.sh, it finishes 50,000 pag
 380,000 of 26 in about 20, and 400,000 of 50 in about 35.
 
 The exchange can't use the last quarter of the server's memory, which is the machine's or
-`STET_MEMORY`. So the first night above fails in 448 MB and runs in 512 MB, and needs more as copies
+`STET_MEMORY`. So the first night above fails in 512 MB and runs in 640 MB, and needs more as copies
 pile up. With a crowd of large writes waiting, it has been run in 1 GB.

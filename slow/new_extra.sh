@@ -1,6 +1,6 @@
 #!/bin/sh
 # Runs test/new_extra.stet with each of the SIZES, which are collectors by stickers on a page.
-# The last is the most that NOTES.md promises. Together they take 45 minutes and 8 GB.
+# The last is the most that NOTES.md promises. Together they take half an hour and 8 GB.
 # Run it from the project's top.
 set -e
 for size in ${SIZES:-50000x50 380000x26 400000x50}; do
